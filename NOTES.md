@@ -1,0 +1,22 @@
+# Notes
+
+## Open questions about the spec
+- **Where is "the fork" while a proof is still being narrowed?** Two different checkpoints of
+  length 1000 only say that the fork is somewhere in entries 1 to 1000. We take the safe reading:
+  the witness endorses only as far as the two are known to agree. If everyone who could answer has
+  left for good, it stays that way.
+- **Does each of several forks need its own proof?** We take it that the earliest is enough, since
+  nothing is endorsed beyond it. A proof is dropped once another is known to show a fork that's no
+  later.
+- **What does "corroborated" mean?** We take it to mean that a witness has heard a quorum of
+  witnesses, itself included, endorse that prefix. The quorum is a majority unless the user says.
+- **Can a witness lie?** We take it that only the log does. Witnesses are honest, but may be absent.
+
+## Rules that must always hold
+1. A witness that is merely behind is never treated as evidence of a fork.
+2. Every proof shows two different checkpoints for the same length.
+3. A witness that has been given a proof never again endorses anything at or beyond its fork.
+4. When a proof names one entry, that is the first entry where its two histories differ.
+5. Nothing is called corroborated unless a quorum of different witnesses endorsed it.
+6. If witnesses who were shown different histories stay and can sometimes reach each other, everyone
+   who stays ends up with a proof.
