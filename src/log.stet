@@ -22,7 +22,13 @@ fn Checkpoint.cut(self, length: Size) -> Checkpoint {
 }
 
 // The checkpoint of the first `length` entries. Claims may use this, but a witness can't.
-pub spec fn Checkpoint.prefix(self, length: Size) -> Checkpoint { @cut(length) }
+pub spec fn Checkpoint.prefix(self, length: Size) -> Checkpoint {
+  opaque
+
+  claim result.length == length
+
+  @cut(length)
+}
 
 pub spec fn Checkpoint.is_prefix_of(self, whole: Checkpoint) -> Bool {
   @length <= whole.length and self == whole.prefix(@length)
@@ -30,6 +36,8 @@ pub spec fn Checkpoint.is_prefix_of(self, whole: Checkpoint) -> Bool {
 
 pub proof fn prefix_of_prefix(whole: Checkpoint, longer: Size, shorter: Size) {
   require shorter <= longer
+
+  about whole.prefix(longer), whole.prefix(shorter)
   claim whole.prefix(longer).prefix(shorter) == whole.prefix(shorter)
 
   cut_twice(whole.branches, longer, shorter)
@@ -52,6 +60,8 @@ spec fn branches_within(branches: [Branch], length: Size) -> [Branch] {
 }
 
 pub proof fn whole_prefix(whole: Checkpoint) { claim whole.prefix(whole.length) == whole }
+
+pub proof fn empty_prefix(a: Checkpoint, b: Checkpoint) { claim a.prefix(0) == b.prefix(0) }
 
 // All the entries up to `head`, as the log shows them to a witness.
 pub type History { pub readonly head: Checkpoint }

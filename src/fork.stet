@@ -1,0 +1,93 @@
+// The proof of a fork, and the bisection that narrows it.
+import ./log { Answer, Checkpoint, History, Question }
+
+// Two checkpoints that one honest log can't both have signed. The entry where their histories fork
+// is after the first `agreed`, and no later than their length.
+pub type ForkProof {
+  pub readonly left: Checkpoint,
+  pub readonly right: Checkpoint,
+  pub readonly agreed: Size,
+}
+  claim @left.length == @right.length and @left != @right
+  claim @agreed < @left.length and @left.prefix(@agreed) == @right.prefix(@agreed)
+
+// Whether a prefix of this length reaches the fork. It's about the two histories themselves, and
+// not about what bisection has found so far.
+pub spec fn ForkProof.forks_within(self, length: Size) -> Bool {
+  length >= @left.length or @left.prefix(length) != @right.prefix(length)
+}
+
+pub fn ForkProof.of(left: Checkpoint, right: Checkpoint) -> ForkProof? {
+  claim (result is not none) == (left.length == right.length and left != right)
+  claim if result is some(found) { found.left == left and found.right == right }
+
+  if left.length != right.length or left == right { return none }
+  proof log.empty_prefix(left, right)
+  proof log.whole_prefix(left)
+  proof log.whole_prefix(right)
+  ForkProof { left, right, agreed: 0 }
+}
+
+pub fn ForkProof.length(self) -> Size { @left.length }
+
+// Whether the fork has been narrowed to one entry, which is the checkpoints' last.
+pub fn ForkProof.is_exact(self) -> Bool { @agreed + 1 == @length() }
+
+// What the next step of bisection needs to know about the left side, and about the right.
+pub fn ForkProof.questions(self) -> (Question, Question) {
+  middle = @agreed + (@length() - @agreed) / 2
+  (Question { whole: @left, length: middle }, Question { whole: @right, length: middle })
+}
+
+fn ForkProof.halve(edit self, left: Answer, right: Answer) {
+  require not @is_exact(), (left.question, right.question) == @questions()
+  claim every length: Size { @forks_within(length) == (old self).forks_within(length) }
+  claim 2 * (@length() - @agreed) <= old @left.length - old @agreed + 1
+
+  if left.prefix == right.prefix {
+    @agreed = left.prefix.length
+  } else {
+    @left = left.prefix
+    @right = right.prefix
+  }
+}
+
+// Bisects until the proof is exact, or it needs an answer that `look_up` doesn't have.
+pub fn ForkProof.narrowed(self, look_up: fn(Question) -> Answer?) -> ForkProof {
+  claim every length: Size { result.forks_within(length) == @forks_within(length) }
+
+  var current = self
+  while not current.is_exact() {
+    invariant every length: Size { current.forks_within(length) == @forks_within(length) }
+
+    (about_left, about_right) = current.questions()
+    left = look_up(about_left) else break
+    right = look_up(about_right) else break
+    current.halve(left, right)
+  }
+
+  current
+}
+
+// Whoever has both histories can find their fork without asking anyone.
+pub fn ForkProof.between(a: History, b: History) -> ForkProof? {
+  claim (result is none) == (a.head.is_prefix_of(b.head) or b.head.is_prefix_of(a.head))
+
+  length = min(a.head.length, b.head.length)
+  wide = try ForkProof.of(a.checkpoint(length), b.checkpoint(length))
+  wide.narrowed(question => a.answer(question) else b.answer(question))
+}
+
+pub proof fn agreed_is_before_the_fork(found: ForkProof, length: Size) {
+  require length <= found.agreed
+  claim not found.forks_within(length)
+}
+
+pub proof fn exact_proof_names_the_first_difference(found: ForkProof, length: Size) {
+  require found.is_exact()
+  claim found.forks_within(length) == (length >= found.length())
+}
+
+pub proof fn one_history_gives_no_proof(found: ForkProof, only: Checkpoint) {
+  claim not (found.left.is_prefix_of(only) and found.right.is_prefix_of(only))
+}
