@@ -33,6 +33,22 @@ pub fn ForkProof.length(self) -> Size { @left.length }
 // Whether the fork has been narrowed to one entry, which is the checkpoints' last.
 pub fn ForkProof.is_exact(self) -> Bool { @agreed + 1 == @length() }
 
+// Orders proofs from the best to the worst: shorter ones first, and then narrower ones.
+pub fn ForkProof.rank(self) -> (Int, Int) { (@length(), -@agreed) }
+
+// Whether someone who holds this proof loses nothing by dropping `other`.
+pub fn ForkProof.supersedes(self, other: ForkProof) -> Bool {
+  claim if result {
+    every length: Size {
+      if other.forks_within(length) { @forks_within(length) }
+    }
+  }
+
+  is_same_pair = (@left == other.left and @right == other.right)
+    or (@left == other.right and @right == other.left)
+  @length() <= other.agreed + 1 or (is_same_pair and @agreed >= other.agreed)
+}
+
 // What the next step of bisection needs to know about the left side, and about the right.
 pub fn ForkProof.questions(self) -> (Question, Question) {
   middle = @agreed + (@length() - @agreed) / 2

@@ -1,0 +1,101 @@
+// The proofs that one witness holds, and the answers that it has collected to narrow them.
+import ./fork { ForkProof }
+import ./log { Answer, History, Question }
+
+// A witness's position in the list of all witnesses.
+pub type WitnessId = Size
+
+// `source` brought the disagreement to light, so it's the likeliest to have the answers.
+pub data Held { fork: ForkProof, source: WitnessId }
+
+// One proof isn't always enough to keep. While a proof is still wide, its fork may be earlier than
+// that of a shorter one.
+pub type Evidence {
+  pub readonly held: List<Held> = [],
+  // These are kept after they're used. They narrow a stale copy of a proof at once, and they let
+  // others finish the same bisection after the witness who gave them has left.
+  answers: Map<Question, Answer> = Map(),
+}
+
+pub fn Evidence.new() -> Evidence {
+  claim result.held.is_empty()
+
+  Evidence {}
+}
+
+// Whether a prefix of this length reaches the fork of any proof that's held.
+pub spec fn Evidence.forks_within(self, length: Size) -> Bool {
+  any each in @held { each.fork.forks_within(length) }
+}
+
+// Returns how many of the first `length` entries are known to come before every fork.
+pub fn Evidence.safe_length(self, length: Size) -> Size {
+  claim result <= length and not @forks_within(result)
+  claim result == length or any each in @held { result == each.fork.agreed }
+
+  var safe = length
+  for at, each in @held {
+    invariant every earlier in @held[..at] { safe <= earlier.fork.agreed }
+
+    safe = min(safe, each.fork.agreed)
+  }
+
+  safe
+}
+
+// The proof that's worth passing on: the shortest, and of those the narrowest.
+pub fn Evidence.best(self) -> ForkProof? {
+  claim (result is none) == @held.is_empty()
+
+  @held.min_by(each => each.fork.rank())?.fork
+}
+
+pub fn Evidence.answer(self, question: Question, own: History) -> Answer? {
+  own.answer(question) else @answers.get(question)
+}
+
+pub fn Evidence.learn(edit self, answer: Answer) {
+  claim @held == old @held
+
+  @answers[answer.question] = answer
+}
+
+// Narrows a proof as far as can be done without asking, and keeps it unless it adds nothing.
+pub fn Evidence.hold(edit self, found: ForkProof, source: WitnessId, own: History) {
+  claim every length: Size {
+    @forks_within(length) == ((old self).forks_within(length) or found.forks_within(length))
+  }
+
+  narrowed = found.narrowed(question => @answer(question, own))
+  if @held.any(each => each.fork.supersedes(narrowed)) { return }
+  @held.retain(each => not narrowed.supersedes(each.fork))
+  @held.push(Held { fork: narrowed, source })
+}
+
+// Narrows every proof by what has been learned since it was taken.
+pub fn Evidence.review(edit self, own: History) {
+  claim every length: Size { @forks_within(length) == (old self).forks_within(length) }
+
+  before = replace(edit @held, [])
+  for at, each in before {
+    invariant every length: Size {
+      @forks_within(length) == any earlier in before[..at] { earlier.fork.forks_within(length) }
+    }
+
+    @hold(each.fork, each.source, own)
+  }
+}
+
+// Returns the questions that the proofs are waiting on, each with its proof's source.
+pub fn Evidence.open_questions(self, own: History) -> List<(Question, WitnessId)> {
+  var open = List<(Question, WitnessId)>()
+  for each in @held {
+    if each.fork.is_exact() { continue }
+    (about_left, about_right) = each.fork.questions()
+    for question in [about_left, about_right] {
+      if @answer(question, own) is none { open.push((question, each.source)) }
+    }
+  }
+
+  open
+}

@@ -1,0 +1,65 @@
+import ./samples { exact_proof, forked_at, honest, wide_proof }
+
+// Answers every question that `other` can, until the bisection goes no further.
+fn Evidence.interview(edit self, own: History, other: History) {
+  while @open_questions(own).filter_map(((question, _)) => other.answer(question)) is [answer, ..] {
+    @learn(answer)
+    @review(own)
+  }
+}
+
+test "nothing is safe until bisection shows that it is" {
+  var evidence = Evidence.new()
+  expect evidence.safe_length(100) == 100
+  evidence.hold(wide_proof(honest(), forked_at(70)), 1, honest())
+  expect evidence.safe_length(100) == 0
+  expect evidence.open_questions(honest())
+    == [(Question { whole: forked_at(70).head, length: 50 }, 1)]
+
+  evidence.interview(honest(), forked_at(70))
+  expect evidence.safe_length(100) == 69
+  expect evidence.best() == exact_proof(70)
+}
+
+test "of exact proofs, only the earliest is kept" {
+  var evidence = Evidence.new()
+  for entry in [70, 20, 21, 20] { evidence.hold(exact_proof(entry), 1, honest()) }
+  expect evidence.held.map(each => each.fork) == [exact_proof(20)]
+}
+
+test "a shorter proof doesn't displace a wide one whose fork may be earlier" {
+  var evidence = Evidence.new()
+  evidence.hold(wide_proof(honest(), forked_at(20)), 1, honest())
+  evidence.hold(exact_proof(70), 2, honest())
+  expect evidence.best() == exact_proof(70)
+  expect evidence.safe_length(100) == 0
+
+  evidence.interview(honest(), forked_at(20))
+  expect evidence.held.map(each => each.fork) == [exact_proof(20)]
+}
+
+test "a proof is held once, whichever way round it comes" {
+  var evidence = Evidence.new()
+  evidence.hold(wide_proof(honest(), forked_at(70)), 1, honest())
+  evidence.hold(wide_proof(forked_at(70), honest()), 2, honest())
+  expect evidence.held.size == 1
+}
+
+test "a stale copy of a proof doesn't undo the bisection" {
+  var evidence = Evidence.new()
+  evidence.hold(wide_proof(honest(), forked_at(70)), 1, honest())
+  evidence.interview(honest(), forked_at(70))
+  evidence.hold(wide_proof(forked_at(70), honest()), 2, honest())
+  expect evidence.safe_length(100) == 69
+}
+
+test "someone who has neither history can narrow a proof by asking about both" {
+  var evidence = Evidence.new()
+  evidence.hold(wide_proof(honest(), forked_at(70)), 1, History.empty())
+  for _ in 0..7 {
+    evidence.interview(History.empty(), honest())
+    evidence.interview(History.empty(), forked_at(70))
+  }
+
+  expect evidence.best() == exact_proof(70)
+}
