@@ -1,0 +1,159 @@
+// The rules that each witness follows. A witness knows nothing of the network: it's given events,
+// and returns the messages that it wants sent. Any of them may be lost, repeated or overtaken.
+import ./evidence { Evidence, WitnessId }
+import ./fork { ForkProof }
+import ./log { Answer, Checkpoint, History, Question }
+
+// Where a witness stands. Comparing `seen` finds forks, and it goes on doing so while an unfinished
+// bisection holds `endorsed` back.
+pub data Digest { seen: Checkpoint, endorsed: Checkpoint, fork: ForkProof? }
+
+pub type Message = gossip(Digest) | reply(Digest) | ask(Question) | answer(Answer)
+
+pub data Envelope { from: WitnessId, to: WitnessId, message: Message }
+
+pub spec fn Message.digest(self) -> Digest? {
+  match self {
+    :gossip(digest) | :reply(digest) => digest
+    :ask(_) | :answer(_) => none
+  }
+}
+
+pub type Witness {
+  pub readonly id: WitnessId,
+  pub readonly shown: History,
+  pub readonly evidence: Evidence,
+}
+  // A witness never forgets a fork, and never changes sides.
+  claim every method {
+    (old self).shown.head.is_prefix_of(@shown.head) and every length: Size {
+      if (old self).evidence.forks_within(length) { @evidence.forks_within(length) }
+    }
+  }
+
+pub fn Witness.new(id: WitnessId) -> Witness {
+  claim result.evidence.held.is_empty()
+
+  Witness { id, shown: History.empty(), evidence: Evidence.new() }
+}
+
+spec fn Witness.may_endorse(self, checkpoint: Checkpoint) -> Bool {
+  checkpoint.is_prefix_of(@shown.head) and not @evidence.forks_within(checkpoint.length)
+}
+
+// Whether one of the witness's history and the checkpoint's is a prefix of the other.
+spec fn Witness.is_consistent_with(self, checkpoint: Checkpoint) -> Bool {
+  checkpoint.is_prefix_of(@shown.head) or @shown.head.is_prefix_of(checkpoint)
+}
+
+pub fn Witness.endorsed(self) -> Checkpoint {
+  claim @may_endorse(result)
+  claim if @evidence.held.is_empty() { result == @shown.head }
+
+  @shown.checkpoint(@evidence.safe_length(@shown.head.length))
+}
+
+// The log shows the witness a history. One that contradicts what it showed before is a fork too.
+pub fn Witness.see(edit self, history: History) {
+  claim if (old self).is_consistent_with(history.head) {
+    @evidence.held == old @evidence.held and history.head.is_prefix_of(@shown.head)
+  } else {
+    not @evidence.held.is_empty()
+  }
+
+  if ForkProof.between(@shown, history) is some(found) {
+    @evidence.hold(found, @id, @shown)
+  } else if history.head.length > @shown.head.length {
+    @shown = history
+  }
+}
+
+// Describes the first `limit` entries at most.
+fn Witness.digest(self, limit: Size) -> Digest {
+  claim @may_endorse(result.endorsed) and result.seen.is_prefix_of(@shown.head)
+  claim (result.fork is none) == @evidence.held.is_empty()
+
+  fork = @evidence.best()
+  var length = min(limit, @shown.head.length)
+
+  // Only an earlier fork would be news. Talk of later entries would start a bisection of the known
+  // fork each time that the log grew.
+  if fork is some(known) { length = min(length, known.length() - 1) }
+  endorsed = @shown.checkpoint(@evidence.safe_length(length))
+  Digest { seen: @shown.checkpoint(length), endorsed, fork }
+}
+
+// Once a round, a witness gossips to a partner, and asks whatever its bisections are waiting on.
+// Asking again every round is what makes up for lost messages.
+pub fn Witness.tick(edit self, partner: WitnessId) -> List<Envelope> {
+  claim every envelope in result {
+    if envelope.message.digest() is some(digest) { @may_endorse(digest.endorsed) }
+  }
+
+  claim if old @evidence.held.is_empty() { @evidence.held.is_empty() }
+
+  @evidence.review(@shown)
+  var outbox: List<Envelope> = [@envelope(partner, :gossip(@digest(@shown.head.length)))]
+  for (question, source) in @evidence.open_questions(@shown) {
+    // The source may have left, so the partner is asked too.
+    outbox.push(@envelope(partner, :ask(question)))
+    if source != partner { outbox.push(@envelope(source, :ask(question))) }
+  }
+
+  outbox
+}
+
+// Returns the response, if the message calls for one.
+pub fn Witness.receive(edit self, from: WitnessId, message: Message) -> Envelope? {
+  claim if result is some(response) and response.message.digest() is some(digest) {
+    @may_endorse(digest.endorsed)
+  }
+
+  // A proof that arrives is binding from then on.
+  claim if message.digest() is some(digest) and digest.fork is some(given) {
+    every length: Size {
+      if given.forks_within(length) { @evidence.forks_within(length) }
+    }
+  }
+
+  // So is a checkpoint that differs from the witness's own.
+  claim if message.digest() is some(digest) and digest.seen.length <= @shown.head.length {
+    digest.seen.is_prefix_of(@shown.head) or @evidence.forks_within(digest.seen.length)
+  }
+
+  // Being behind the sender, or ahead of it, changes nothing.
+  claim match message.digest() {
+    some(digest) => if digest.fork is none and @is_consistent_with(digest.seen) {
+      @evidence.held == old @evidence.held
+    }
+    none => @evidence.held == old @evidence.held
+  }
+
+  match message {
+    :gossip(digest) => {
+      @compare(from, digest)
+
+      // The reply stops where the gossip did, so that a sender who is behind can check it.
+      return @envelope(from, :reply(@digest(digest.seen.length)))
+    }
+    :reply(digest) => @compare(from, digest)
+    :ask(question) => return @envelope(from, :answer(try @evidence.answer(question, @shown)))
+    :answer(answer) => @evidence.learn(answer)
+  }
+
+  none
+}
+
+fn Witness.compare(edit self, from: WitnessId, digest: Digest) {
+  if digest.fork is some(given) { @evidence.hold(given, from, @shown) }
+
+  // A longer checkpoint can't be judged here. Its sender will judge ours.
+  if digest.seen.length > @shown.head.length { return }
+  if ForkProof.of(@shown.checkpoint(digest.seen.length), digest.seen) is some(found) {
+    @evidence.hold(found, from, @shown)
+  }
+}
+
+fn Witness.envelope(self, to: WitnessId, take message: Message) -> Envelope {
+  Envelope { from: @id, to, message }
+}
