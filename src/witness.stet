@@ -3,6 +3,7 @@
 import ./evidence { Evidence, WitnessId }
 import ./fork { ForkProof }
 import ./log { Answer, Checkpoint, History, Question }
+import ./tally { Quorum, Tally }
 
 // Where a witness stands. Comparing `seen` finds forks, and it goes on doing so while an unfinished
 // bisection holds `endorsed` back.
@@ -23,6 +24,7 @@ pub type Witness {
   pub readonly id: WitnessId,
   pub readonly shown: History,
   pub readonly evidence: Evidence,
+  tally: Tally,  // how much of `shown` each other witness has endorsed
 }
   // A witness never forgets a fork, and never changes sides.
   claim every method {
@@ -34,7 +36,7 @@ pub type Witness {
 pub fn Witness.new(id: WitnessId) -> Witness {
   claim result.evidence.held.is_empty()
 
-  Witness { id, shown: History.empty(), evidence: Evidence.new() }
+  Witness { id, shown: History.empty(), evidence: Evidence.new(), tally: Tally.new() }
 }
 
 spec fn Witness.may_endorse(self, checkpoint: Checkpoint) -> Bool {
@@ -51,6 +53,16 @@ pub fn Witness.endorsed(self) -> Checkpoint {
   claim if @evidence.held.is_empty() { result == @shown.head }
 
   @shown.checkpoint(@evidence.safe_length(@shown.head.length))
+}
+
+// The longest prefix that the witness endorses, and has heard enough others endorse for a quorum.
+pub fn Witness.corroborated(self, quorum: Quorum) -> Checkpoint {
+  claim @may_endorse(result)
+  claim result.length == 0 or 1 + @tally.backers(result.length) >= quorum
+
+  own = @endorsed().length
+  others = Quorum.of(quorum - 1) else return @shown.checkpoint(own)
+  @shown.checkpoint(min(own, @tally.length_backed_by(others)))
 }
 
 // The log shows the witness a history. One that contradicts what it showed before is a fork too.
@@ -129,6 +141,15 @@ pub fn Witness.receive(edit self, from: WitnessId, message: Message) -> Envelope
     none => @evidence.held == old @evidence.held
   }
 
+  // The tally grows only by what this sender has endorsed of this witness's own history.
+  claim every other: WitnessId {
+    @tally.length_of(other) == (old self).tally.length_of(other)
+      or (other == from
+        and from != @id
+        and message.digest() is some(digest)
+        and digest.endorsed == @shown.head.prefix(@tally.length_of(other)))
+  }
+
   match message {
     :gossip(digest) => {
       @compare(from, digest)
@@ -146,6 +167,7 @@ pub fn Witness.receive(edit self, from: WitnessId, message: Message) -> Envelope
 
 fn Witness.compare(edit self, from: WitnessId, digest: Digest) {
   if digest.fork is some(given) { @evidence.hold(given, from, @shown) }
+  if from != @id and @shown.has(digest.endorsed) { @tally.record(from, digest.endorsed.length) }
 
   // A longer checkpoint can't be judged here. Its sender will judge ours.
   if digest.seen.length > @shown.head.length { return }

@@ -78,3 +78,34 @@ test "a witness catches a log that rewrites what it showed, but not one that sho
   expect witness.evidence.best() == exact_proof(37)
   expect witness.endorsed() == honest().checkpoint(36)
 }
+
+test "a prefix is corroborated as far as a quorum endorses it" {
+  var witnesses = witnesses_shown([honest(), honest().shortened(80), honest().shortened(30)])
+  expect witnesses[0].corroborated(2).length == 0
+  talk(edit witnesses, 0, 1)
+  talk(edit witnesses, 0, 2)
+  expect [1, 2, 3, 4].map(quorum => witnesses[0].corroborated(quorum).length) == [100, 80, 30, 0]
+
+  // The one that's furthest behind has its own prefix confirmed by a longer history.
+  expect witnesses[2].corroborated(2) == honest().checkpoint(30)
+}
+
+test "a witness doesn't count its own gossip as a second endorsement" {
+  var witnesses = witnesses_shown([honest()])
+  talk(edit witnesses, 0, 0)
+  expect witnesses[0].corroborated(2).length == 0
+}
+
+test "an endorsement of another history doesn't count" {
+  var witnesses = witnesses_shown([honest().shortened(50), forked_at(37)])
+  for envelope in witnesses[1].tick(0) { _ = witnesses[0].receive(1, envelope.message) }
+  expect witnesses[0].corroborated(2).length == 0
+}
+
+test "a proof takes back what was corroborated beyond its fork" {
+  var witnesses = witnesses_shown([honest(), honest(), forked_at(37)])
+  talk(edit witnesses, 0, 1)
+  expect witnesses[0].corroborated(2).length == 100
+  talk(edit witnesses, 0, 2)
+  expect witnesses[0].corroborated(2).length == 36
+}

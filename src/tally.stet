@@ -1,0 +1,70 @@
+// Counts endorsements of one history.
+import ./evidence { WitnessId }
+
+pub type Quorum = Size where it >= 1
+
+// An endorsement is like a signature: once it's given, a later and shorter one doesn't take it
+// back. So the order in which they arrive doesn't matter.
+pub type Tally { longest: Map<WitnessId, Size> }
+
+pub fn Tally.new() -> Tally { Tally { longest: Map() } }
+
+pub spec fn Tally.length_of(self, witness: WitnessId) -> Size { @longest.get(witness) else 0 }
+
+// How many different witnesses have endorsed at least this many entries.
+pub spec fn Tally.backers(self, length: Size) -> Int {
+  @longest.values().count(endorsed => endorsed >= length)
+}
+
+pub fn Tally.record(edit self, witness: WitnessId, length: Size) {
+  claim @length_of(witness) == max((old self).length_of(witness), length)
+  claim every other: WitnessId {
+    other == witness or @length_of(other) == (old self).length_of(other)
+  }
+
+  edit longest = @longest.get_or_insert(witness, 0)
+  longest = max(longest, length)
+}
+
+// Returns the greatest length that at least `quorum` witnesses have endorsed.
+pub fn Tally.length_backed_by(self, quorum: Quorum) -> Size {
+  claim result == 0 or @backers(result) >= quorum
+  claim every length: Size {
+    if length > result { @backers(length) < quorum }
+  }
+
+  lengths = @longest.values().sorted()
+  if lengths.size < quorum { return 0 }
+  at = lengths.size - quorum
+  proof counts_around(lengths, at, lengths[at])
+  prove every length: Size {
+    if length > lengths[at] { @backers(length) < quorum }
+  } by {
+    counts_around(lengths, at, length)
+  }
+
+  lengths[at]
+}
+
+proof fn counts_around(sorted: [Size], at: Int, bar: Size) {
+  require 0 <= at < sorted.size, sorted.is_sorted()
+  claim (sorted.count(length => length >= bar) >= sorted.size - at) == (sorted[at] >= bar)
+
+  if sorted[at] >= bar {
+    count_join(sorted[..at], sorted[at..], length => length >= bar)
+    prove every length in sorted[at..] { length >= bar }
+    prove sorted[at..].count(length => length >= bar) == sorted.size - at
+  } else {
+    count_join(sorted[..at + 1], sorted[at + 1..], length => length >= bar)
+    prove sorted[..at + 1].count(length => length >= bar) == 0
+  }
+}
+
+test "a witness counts once, for the most that it has endorsed" {
+  var tally = Tally.new()
+  for (witness, length) in [(1, 90), (1, 100), (1, 0), (2, 60), (3, 60)] {
+    tally.record(witness, length)
+  }
+
+  expect [1, 2, 3, 4].map(quorum => tally.length_backed_by(quorum)) == [100, 60, 60, 0]
+}
