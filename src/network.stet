@@ -1,0 +1,38 @@
+// A network that loses, delays and reorders messages, the same way each time for a given seed.
+import random
+import ./witness { Envelope }
+
+pub type Round = Size where it >= 1
+pub type Percent = Int where 0 <= it <= 100
+
+pub data Conditions { loss: Percent, max_delay: Round }
+
+pub type Network {
+  conditions: Conditions,
+  rng: random.Rng,
+  due: Map<Int, List<Envelope>> = Map(),  // by the round in which they arrive
+  pub readonly sent: Int = 0,
+  pub readonly lost: Int = 0,
+}
+
+pub fn Network.new(conditions: Conditions, take rng: random.Rng) -> Network {
+  Network { conditions, rng }
+}
+
+pub fn Network.send(edit self, now: Round, take envelope: Envelope) {
+  @sent += 1
+  if @rng.below(100) < @conditions.loss {
+    @lost += 1
+    return
+  }
+
+  arrival = now + @rng.between(1, @conditions.max_delay)
+  @due.get_or_insert(arrival, []).push(envelope)
+}
+
+// Removes and returns the messages that arrive in this round, in no particular order.
+pub fn Network.arrivals(edit self, now: Round) -> List<Envelope> {
+  var arriving = @due.swap_remove(now) else return []
+  @rng.shuffle(edit arriving)
+  arriving
+}

@@ -1,0 +1,28 @@
+import ./log { Question }
+import ./samples { honest }
+
+// Sends 1,000 messages in round 1, and returns their numbers by the round in which they arrive.
+fn arrivals_by_round(edit network: Network) -> List<List<Size>> {
+  question = Question { whole: honest().head, length: 0 }
+  for number in 0..1000 {
+    network.send(1, Envelope { from: number, to: 0, message: :ask(question) })
+  }
+
+  List.filled_by(10, index => network.arrivals(index + 1).map(envelope => envelope.from))
+}
+
+test "with no loss, every message arrives once, within the delay" (seed: u16) {
+  var network = Network(Conditions { loss: 0, max_delay: 3 }, random.new(seed))
+  rounds = arrivals_by_round(edit network)
+  expect rounds.flat_map(numbers => numbers).sorted() == List.filled_by(1000, number => number)
+  for index, numbers in rounds { expect numbers.is_empty() == not (1 <= index <= 3) }
+  expect not rounds[1].is_sorted()
+}
+
+test "about the given share is lost, and each loss is counted" {
+  loss = each(30, 100)
+  var network = Network(Conditions { loss, max_delay: 3 }, random.new(1))
+  arrived = arrivals_by_round(edit network).sum(numbers => numbers.size)
+  expect network.sent == 1000 and network.lost == 1000 - arrived
+  expect if loss == 100 { arrived == 0 } else { 650 <= arrived <= 750 }
+}
