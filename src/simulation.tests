@@ -1,0 +1,203 @@
+// Runs generated scenarios, and judges them by a model that spells out every entry of each history.
+import ./log { Checkpoint }
+
+const witness_count = 5
+
+// Two histories leave main, and a fourth leaves one of those. Forks often tie or are adjacent.
+type Entry = Int where 1 <= it <= 12
+data Forks { second: Entry, third: Entry, fourth: Entry }
+type Name = main | second | third | fourth
+
+type Who = Int where 0 <= it < witness_count
+type Length = Int where 0 <= it <= 12
+type Deed = show(Name, Length) | show_all(Name) | leave | come_back
+data Step { wait: Wait, who: Who, deed: Deed }
+type Wait = Int where 0 <= it <= 4
+type Steps = List<Step> where it.size <= 16
+type Loss = Int where 0 <= it <= 70
+type Delay = Int where 1 <= it <= 4
+
+data Story { forks: Forks, first_shown: [Name; witness_count], steps: Steps }
+data Weather { loss: Loss, max_delay: Delay, seed: u16 }
+
+// Each entry is written as the name of the history that it was made for.
+fn Forks.entries(self, name: Name, length: Int) -> List<Name> {
+  List.filled_by(length, index => @author(name, index + 1))
+}
+
+fn Forks.author(self, name: Name, entry: Int) -> Name {
+  match name {
+    :main => :main
+    :second => if entry >= @second { :second } else { :main }
+    :third => if entry >= @third { :third } else { :main }
+    :fourth => if entry >= @fourth { :fourth } else { @author(:second, entry) }
+  }
+}
+
+fn Forks.entries_of(self, checkpoint: Checkpoint) -> List<Name> {
+  label = "{checkpoint}"
+  if label == "nothing" { return [] }
+  @entries(Name.from_name(label.cut('@').0) else panic("unknown label"), checkpoint.length)
+}
+
+fn first_difference(a: [Name], b: [Name]) -> Int? {
+  for index in 0..min(a.size, b.size) {
+    if a[index] != b[index] { return index + 1 }
+  }
+
+  none
+}
+
+fn earliest_fork(histories: [List<Name>]) -> Int? {
+  histories.flat_map(a => histories.filter_map(b => first_difference(a, b))).min()
+}
+
+// A simulation, beside what the model expects of it.
+type Trial {
+  forks: Forks,
+  simulation: Simulation,
+  last_round: Int,
+  is_present: List<Bool>,
+  ever_shown: List<List<Name>>,
+  kept: List<List<Name>>,  // the history that each witness sides with in the end
+  fork_held: List<Int?>,   // the earliest fork that each witness has ever held a proof of
+}
+
+fn Trial.new(story: Story, weather: Weather, everyone_returns: Bool) -> Trial {
+  forks = story.forks
+  var text = """
+    witnesses w0 w1 w2 w3 w4
+    history main 12
+    history second 12 forks main at {forks.second}
+    history third 12 forks main at {forks.third}
+    history fourth 12 forks second at {forks.fourth}
+    """
+
+  // Each witness begins a different way behind.
+  opening = List.filled_by(witness_count, who => {
+    Step { wait: 0, who, deed: :show(story.first_shown[who], 12 - 3 * who) }
+  })
+
+  closing = List.filled_by(witness_count, who => Step { wait: 1, who, deed: :come_back })
+  var round = 1, is_present = List.filled(witness_count, true)
+  var ever_shown = List<List<Name>>(), kept = List.filled(witness_count, List<Name>())
+  for step in opening + story.steps + if everyone_returns { closing } else { [] } {
+    round += step.wait
+    text.add("\nat {round} {step.deed.words()} w{step.who}")
+    if step.deed is :leave | :come_back { is_present[step.who] = step.deed is :come_back }
+    if step.deed.shown() is some((name, length)) and is_present[step.who] {
+      entries = forks.entries(name, length)
+      if entries.size > kept[step.who].size and first_difference(entries, kept[step.who]) is none {
+        kept[step.who] = entries
+      }
+
+      ever_shown.push(entries)
+    }
+  }
+
+  conditions = Conditions { loss: weather.loss, max_delay: weather.max_delay }
+  simulation = Simulation.new(scenario.parse(text), conditions, weather.seed)
+  fork_held = List.filled<Int?>(witness_count, none)
+  Trial { forks, simulation, last_round: round, is_present, ever_shown, kept, fork_held }
+}
+
+fn Deed.shown(self) -> (Name, Int)? {
+  match self {
+    :show(name, length) => (name, length)
+    :show_all(name) => (name, 12)
+    :leave | :come_back => none
+  }
+}
+
+fn Deed.words(self) -> Text {
+  if @shown() is some((name, length)) { return "show {name.name}@{length} to" }
+  if self is :leave { "leave" } else { "return" }
+}
+
+// Plays a round, and checks the rules that hold at every moment.
+fn Trial.play_round(edit self) {
+  @simulation.play_round()
+  is_honest = earliest_fork(@ever_shown) is none
+  for id, witness in @simulation.witnesses {
+    if is_honest { expect witness.evidence.held.is_empty() }
+    for held in witness.evidence.held {
+      (left, right) = (@forks.entries_of(held.fork.left), @forks.entries_of(held.fork.right))
+      fork = first_difference(left, right) else panic("a proof's two sides are one history")
+      expect left.size == right.size and held.fork.agreed < fork
+      @fork_held[id] = min(fork, @fork_held[id] else fork)
+    }
+
+    if @fork_held[id] is some(fork) { expect witness.endorsed().length < fork }
+    for quorum in 1..=witness_count {
+      corroborated = @forks.entries_of(witness.corroborated(quorum))
+      expect @kept.count(kept => kept.first_items(corroborated.size) == corroborated) >= quorum
+    }
+  }
+}
+
+// Plays until `is_done` holds, and checks that it goes on holding.
+fn Trial.settle(edit self, is_done: fn(Trial) -> Bool) {
+  while @simulation.round < @last_round or not is_done(self) {
+    expect @simulation.round < 5000
+    @play_round()
+  }
+
+  for _ in 0..10 { @play_round() }
+}
+
+// Whether each witness has found the log's earliest fork, and been corroborated up to it.
+fn Trial.is_resolved(self) -> Bool {
+  fork = earliest_fork(@ever_shown)
+  endorsed = @kept.map(kept => min(kept.size, (fork else 13) - 1))
+  ranked = endorsed.sorted().reversed()
+  @simulation.witnesses.all(witness => {
+    own = endorsed[witness.id]
+    witness.evidence.held.map(held => (held.fork.agreed + 1, Int(held.fork.length())))
+        == (fork.map(entry => List.filled(1, (entry, entry))) else [])
+      and @forks.entries_of(witness.endorsed()) == @kept[witness.id][..own]
+      and [1, 2, 3, 4, 5].all(quorum => {
+        witness.corroborated(quorum).length == min(own, ranked[quorum - 1])
+      })
+  })
+}
+
+test "once all are back, each holds the earliest fork's exact proof, or none if there's no fork" (
+  story: Story,
+  weather: Weather,
+) {
+  var trial = Trial(story, weather, everyone_returns: true)
+  trial.settle(now => now.is_resolved())
+}
+
+test "a fork among those who stay is proved to all of them, whoever has left" (
+  story: Story,
+  weather: Weather,
+) {
+  var trial = Trial(story, weather, everyone_returns: false)
+  staying = trial.simulation.witnesses.map(witness => witness.id).filter(id => trial.is_present[id])
+  fork = earliest_fork(staying.map(id => trial.kept[id]))
+  trial.settle(now => staying.all(id => {
+    fork is not some(entry)
+      or (now.simulation.witnesses[id].evidence.best() is some(best) and best.length() <= entry)
+  }))
+}
+
+data Glimpse { wait: Wait, who: Who, length: Length?, is_leaving: Bool }
+type Glimpses = List<Glimpse> where it.size <= 16
+
+test "an honest log is never accused, however far behind its witnesses are" (
+  glimpses: Glimpses,
+  weather: Weather,
+) {
+  steps = glimpses.map(glimpse => {
+    absence: Deed = if glimpse.is_leaving { :leave } else { :come_back }
+    deed = glimpse.length.map(length => Deed.show(:main, length)) else absence
+    Step { wait: glimpse.wait, who: glimpse.who, deed }
+  })
+
+  forks = Forks { second: 1, third: 1, fourth: 1 }
+  story = Story { forks, first_shown: [:main; witness_count], steps }
+  var trial = Trial(story, weather, everyone_returns: true)
+  expect earliest_fork(trial.ever_shown) is none
+  trial.settle(now => now.is_resolved())
+}
