@@ -2,7 +2,7 @@
 import random
 import ./witness { Envelope }
 
-pub type Round = Size where it >= 1
+pub type Round = Int where it >= 1
 pub type Percent = Int where 0 <= it <= 100
 
 pub data Conditions { loss: Percent, max_delay: Round }
@@ -10,7 +10,7 @@ pub data Conditions { loss: Percent, max_delay: Round }
 pub type Network {
   conditions: Conditions,
   rng: random.Rng,
-  due: Map<Int, List<Envelope>> = Map(),  // by the round in which they arrive
+  due: Map<i128, List<Envelope>> = Map(),  // by the round in which they arrive
   pub readonly sent: Int = 0,
   pub readonly lost: Int = 0,
 }
@@ -26,7 +26,7 @@ pub fn Network.send(edit self, now: Round, take envelope: Envelope) {
     return
   }
 
-  arrival = now + @rng.between(1, @conditions.max_delay)
+  arrival = i128(now) + @rng.between(1, @conditions.max_delay)
   @due.get_or_insert(arrival, []).push(envelope)
 }
 

@@ -1,7 +1,7 @@
 // Counts endorsements of one history.
 import ./evidence { WitnessId }
 
-pub type Quorum = Size where it >= 1
+pub type Quorum = Int where it >= 1
 
 // An endorsement is like a signature: once it's given, a later and shorter one doesn't take it
 // back. So the order in which they arrive doesn't matter.

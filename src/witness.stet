@@ -88,9 +88,12 @@ fn Witness.digest(self, limit: Size) -> Digest {
   fork = @evidence.best()
   var length = min(limit, @shown.head.length)
 
-  // Only an earlier fork would be news. Talk of later entries would start a bisection of the known
-  // fork each time that the log grew.
-  if fork is some(known) { length = min(length, known.length() - 1) }
+  // Only an earlier fork would be news. Any other length on the far side of a known fork would
+  // start its bisection all over again, so this stops short of an exact proof, and at a wide one.
+  if fork is some(known) {
+    length = min(length, if known.is_exact() { known.agreed } else { known.length() })
+  }
+
   endorsed = @shown.checkpoint(@evidence.safe_length(length))
   Digest { seen: @shown.checkpoint(length), endorsed, fork }
 }
@@ -154,8 +157,9 @@ pub fn Witness.receive(edit self, from: WitnessId, message: Message) -> Envelope
     :gossip(digest) => {
       @compare(from, digest)
 
-      // The reply stops where the gossip did, so that a sender who is behind can check it.
-      return @envelope(from, :reply(@digest(digest.seen.length)))
+      // The reply stops where the gossip did, so that a sender who is behind can check it. It also
+      // stops where the endorsement does, since any disagreement beyond that is in hand.
+      return @envelope(from, :reply(@digest(@evidence.safe_length(digest.seen.length))))
     }
     :reply(digest) => @compare(from, digest)
     :ask(question) => return @envelope(from, :answer(try @evidence.answer(question, @shown)))
@@ -171,9 +175,9 @@ fn Witness.compare(edit self, from: WitnessId, digest: Digest) {
 
   // A longer checkpoint can't be judged here. Its sender will judge ours.
   if digest.seen.length > @shown.head.length { return }
-  if ForkProof.of(@shown.checkpoint(digest.seen.length), digest.seen) is some(found) {
-    @evidence.hold(found, from, @shown)
-  }
+  found = ForkProof.of(@shown.checkpoint(digest.seen.length), digest.seen) else return
+  if digest.fork is some(given) and given.supersedes(found) { return }
+  @evidence.hold(found, from, @shown)
 }
 
 fn Witness.envelope(self, to: WitnessId, take message: Message) -> Envelope {

@@ -109,3 +109,24 @@ test "a proof takes back what was corroborated beyond its fork" {
   talk(edit witnesses, 0, 2)
   expect witnesses[0].corroborated(2).length == 36
 }
+
+test "one disagreement is bisected once, and what's been narrowed stays endorsed" {
+  entry = each(1, 37, 70, 100)
+  var stages: List<(Int, Int)> = [(0, 100)]
+  while stages.last() is some((low, high)) and high - low > 1 {
+    middle = (low + high) / 2
+    stages.push(if middle < entry { (middle, high) } else { (low, middle) })
+  }
+
+  var witnesses = witnesses_shown([honest(), forked_at(entry)]), endorsed = 0
+  for _ in 0..10 {
+    take_turn(edit witnesses, 0, 1)
+    take_turn(edit witnesses, 1, 0)
+    for witness in witnesses {
+      expect witness.evidence.held.all(held => stages.has((held.fork.agreed, held.fork.length())))
+    }
+
+    expect witnesses[0].endorsed().length >= endorsed
+    endorsed = witnesses[0].endorsed().length
+  }
+}

@@ -1,0 +1,98 @@
+// What the command prints. It's all taken from what the witnesses have learned, and never from
+// where the scenario says that its histories fork.
+import unicode
+import ./fork { ForkProof }
+import ./log { Checkpoint, History }
+import ./scenario { Scenario }
+import ./simulation { Simulation }
+import ./tally { Quorum }
+import ./witness { Witness }
+
+// The best proof that any of the witnesses holds, whether present or not.
+pub fn best_proof(witnesses: [Witness]) -> ForkProof? {
+  claim (result is none) == witnesses.all(witness => witness.evidence.held.is_empty())
+
+  witnesses.filter_map(witness => witness.evidence.best()).min_by(found => found.rank())
+}
+
+pub fn render(scenario: Scenario, simulation: Simulation, quorum: Quorum) -> Text {
+  witnesses = simulation.witnesses
+  best = best_proof(witnesses)
+  corroborated = witnesses.map(witness => witness.corroborated(quorum))
+
+  var history_rows: List<List<Text>> = [["history", "entries", "corroborated"]]
+  for name, history in scenario.histories {
+    length = corroborated_length(history, witnesses, corroborated, best)
+    history_rows.push([name, "{history.head.length}", "{length}"])
+  }
+
+  var witness_rows: List<List<Text>> = [["witness", "shown", "endorses", "corroborated", "proof"]]
+  for id, witness in witnesses {
+    witness_rows.push([
+      scenario.witnesses[id] + if simulation.is_present[id] { "" } else { " (absent)" },
+      "{witness.shown.head}",
+      "{witness.endorsed()}",
+      "{corroborated[id]}",
+      describe_proofs(witness) else "none",
+    ])
+  }
+
+  sections: List<Text> = [
+    verdict(best),
+    unicode.format_table(history_rows, [:left, :right, :right]),
+    unicode.format_table(witness_rows, []),
+    statistics(simulation, quorum),
+  ]
+
+  sections.join("\n")
+}
+
+// Returns the most of `history` that any witness has found a quorum for. `corroborated` has each
+// witness's own finding. One who missed the proof may have a quorum beyond the fork, but a report
+// that shows the proof doesn't repeat that.
+fn corroborated_length(
+  history: History,
+  witnesses: [Witness],
+  corroborated: [Checkpoint],
+  best: ForkProof?,
+) -> Size {
+  claim if best is some(found) { not found.forks_within(result) }
+
+  var longest: Size = 0
+  for id, witness in witnesses {
+    in_common = ForkProof.between(history, witness.shown)?.agreed else history.head.length
+    longest = max(longest, min(in_common, corroborated[id].length))
+  }
+
+  if best is some(found) { min(longest, found.agreed) } else { longest }
+}
+
+fn verdict(best: ForkProof?) -> Text {
+  found = best else return "No witness found a fork.\n"
+  labels = ["{found.left}", "{found.right}"].sorted()
+  conflict = "The log showed both {labels[0]} and {labels[1]}"
+  if found.is_exact() {
+    "FORK at {location(found)}.\n{conflict}, which differ only in that entry.\n"
+  } else {
+    "FORK somewhere in {location(found)}.\n{conflict}, and their bisection is unfinished.\n"
+  }
+}
+
+fn location(found: ForkProof) -> Text {
+  if found.is_exact() { return "entry {found.length()}" }
+  "entries {found.agreed + 1} to {found.length()}"
+}
+
+// Any proofs besides the best are unfinished, and they explain an endorsement that stops short.
+fn describe_proofs(witness: Witness) -> Text? {
+  best = location(try witness.evidence.best())
+  others = witness.evidence.held.size - 1
+  if others == 0 { best } else { "{best}, and {others} more unfinished" }
+}
+
+fn statistics(simulation: Simulation, quorum: Quorum) -> Text {
+  network = simulation.network
+  "{simulation.round.with_noun("round")}, with a quorum of {quorum}. "
+    + "{network.sent.with_noun("message")} sent, {network.lost.with_commas()} lost, "
+    + "{simulation.missed.with_commas()} missed by absent witnesses.\n"
+}
