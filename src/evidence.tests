@@ -14,7 +14,7 @@ test "nothing is safe until bisection shows that it is" {
   evidence.hold(wide_proof(honest(), forked_at(70)), 1, honest())
   expect evidence.safe_length(100) == 0
   expect evidence.open_questions(honest())
-    == [(Question { whole: forked_at(70).head, length: 50 }, 1)]
+    == [(Question { whole: forked_at(70).head, length: 64 }, 1)]
 
   evidence.interview(honest(), forked_at(70))
   expect evidence.safe_length(100) == 69
@@ -62,4 +62,19 @@ test "someone who has neither history can narrow a proof by asking about both" {
   }
 
   expect evidence.best() == exact_proof(70)
+}
+
+test "bisections of one fork merge, though they began at different lengths" {
+  var evidence = Evidence.new()
+  for length in [100, 90] {
+    wide = wide_proof(honest().shortened(length), forked_at(20).shortened(length))
+    evidence.hold(wide, 1, honest())
+  }
+
+  for (question, _) in copy evidence.open_questions(honest()) {
+    evidence.learn(forked_at(20).answer(question) else panic("it has that history"))
+  }
+
+  evidence.review(honest())
+  expect evidence.held.map(each => each.fork.length()) == [64]
 }

@@ -51,14 +51,27 @@ pub fn ForkProof.supersedes(self, other: ForkProof) -> Bool {
 
 // What the next step of bisection needs to know about the left side, and about the right.
 pub fn ForkProof.questions(self) -> (Question, Question) {
-  middle = @agreed + (@length() - @agreed) / 2
+  require not @is_exact()
+
+  middle = roundest_between(@agreed, @length())
   (Question { whole: @left, length: middle }, Question { whole: @right, length: middle })
+}
+
+// Returns the number with the most trailing zeros in binary. It's as quick as the midpoint, and
+// bisections of one fork that began at different lengths soon reach the same proof, and merge.
+fn roundest_between(low: Size, high: Size) -> Size {
+  require low + 1 < high
+  claim low < result < high
+
+  var roundest: Size = high - 1
+  while (roundest & (roundest - 1)) > low { roundest &= roundest - 1 }
+  roundest
 }
 
 fn ForkProof.halve(edit self, left: Answer, right: Answer) {
   require not @is_exact(), (left.question, right.question) == @questions()
   claim every length: Size { @forks_within(length) == (old self).forks_within(length) }
-  claim 2 * (@length() - @agreed) <= old @left.length - old @agreed + 1
+  claim @length() - @agreed < old @left.length - old @agreed
 
   if left.prefix == right.prefix {
     @agreed = left.prefix.length
@@ -79,6 +92,8 @@ pub fn ForkProof.narrowed(self, look_up: fn(Question) -> Answer?) -> ForkProof {
     (about_left, about_right) = current.questions()
     left = look_up(about_left) else break
     right = look_up(about_right) else break
+
+    // allow(slow-guard): this is what checks that `look_up` answered the questions that were put.
     current.halve(left, right)
   }
 

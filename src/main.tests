@@ -105,7 +105,7 @@ test "a run that's cut short reports the range that the fork is in" with scenari
     result = run_command("- --loss 0 --delay 1 --rounds 4", input: story)
     expect result.exit_code == 1
     expect result.stdout.starts_with("""
-      FORK somewhere in entries 51 to 100.
+      FORK somewhere in entries 65 to 100.
       The log showed both evil@100 and main@100, and their bisection is unfinished.
       """)
   })

@@ -112,10 +112,10 @@ test "a proof takes back what was corroborated beyond its fork" {
 
 test "one disagreement is bisected once, and what's been narrowed stays endorsed" {
   entry = each(1, 37, 70, 100)
-  var stages: List<(Int, Int)> = [(0, 100)]
-  while stages.last() is some((low, high)) and high - low > 1 {
-    middle = (low + high) / 2
-    stages.push(if middle < entry { (middle, high) } else { (low, middle) })
+  var stages: List<(Int, Int)> = []
+  for width in [128, 64, 32, 16, 8, 4, 2, 1] {
+    low = (entry - 1) / width * width
+    stages.push((low, min(low + width, 100)))
   }
 
   var witnesses = witnesses_shown([honest(), forked_at(entry)]), endorsed = 0
