@@ -7,18 +7,29 @@
 // From `first_entry` on, a history has entries that only `name` and its descendants have.
 data Branch { first_entry: Size, name: Text }
 
-pub type Checkpoint { pub readonly length: Size, branches: List<Branch> }
-  claim every branch in @branches { 1 <= branch.first_entry <= @length }
+// Messages and proofs copy checkpoints all the time, so the copies share their branches.
+pub type Checkpoint { pub readonly length: Size, branches: Frozen<List<Branch>> }
+  claim every branch in @branches.value { 1 <= branch.first_entry <= @length }
 
 // The label is the length, and the name of the history that the last entry was written for.
 Checkpoint is Shown {
   fn text(self) -> Text {
-    if @branches.last() is some(branch) { "{branch.name}@{@length}" } else { "nothing" }
+    if @branches.value.last() is some(branch) { "{branch.name}@{@length}" } else { "nothing" }
   }
 }
 
 fn Checkpoint.cut(self, length: Size) -> Checkpoint {
-  Checkpoint { length, branches: @branches.filter(branch => branch.first_entry <= length) }
+  claim result.length == length
+  claim result.branches.value == branches_within(@branches.value, length)
+
+  if @branches.value.all(branch => branch.first_entry <= length) {
+    return Checkpoint { length, branches: @branches }
+  }
+
+  Checkpoint {
+    length,
+    branches: Frozen.of(@branches.value.filter(branch => branch.first_entry <= length)),
+  }
 }
 
 // The checkpoint of the first `length` entries. Claims may use this, but a witness can't.
@@ -40,7 +51,7 @@ pub proof fn prefix_of_prefix(whole: Checkpoint, longer: Size, shorter: Size) {
   about whole.prefix(longer), whole.prefix(shorter)
   claim whole.prefix(longer).prefix(shorter) == whole.prefix(shorter)
 
-  cut_twice(whole.branches, longer, shorter)
+  cut_twice(whole.branches.value, longer, shorter)
 }
 
 proof fn cut_twice(branches: [Branch], longer: Size, shorter: Size) {
@@ -66,15 +77,17 @@ pub proof fn empty_prefix(a: Checkpoint, b: Checkpoint) { claim a.prefix(0) == b
 // All the entries up to `head`, as the log shows them to a witness.
 pub type History { pub readonly head: Checkpoint }
 
-pub fn History.empty() -> History { History { head: Checkpoint { length: 0, branches: [] } } }
+pub fn History.empty() -> History {
+  History { head: Checkpoint { length: 0, branches: Frozen.of([]) } }
+}
 
 // Returns a history of `length` entries, which are this one's until just before `first_entry`, and
 // new from there on. No two histories may have the same name, or their labels would look alike.
 pub fn History.branch(self, name: Str, first_entry: Size, length: Size) -> History {
   require 1 <= first_entry <= length, first_entry - 1 <= @head.length
 
-  branches = @head.cut(first_entry - 1).branches + [Branch { first_entry, name }]
-  History { head: Checkpoint { length, branches } }
+  branches = @head.cut(first_entry - 1).branches.value + [Branch { first_entry, name }]
+  History { head: Checkpoint { length, branches: Frozen.of(branches) } }
 }
 
 pub fn History.checkpoint(self, length: Size) -> Checkpoint {
