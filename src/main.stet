@@ -18,6 +18,7 @@ data Options {
   quorum: Quorum?,       // how many witnesses it takes to corroborate (default: a majority)
   rounds: Round?,        // when to stop (default: the last event + 200 + 2 for each witness)
   seed: Int = 1,         // another seed gives other partners, losses and delays
+  trace: Bool,           // print each change in what a witness endorses or can prove
 }
 
 Options is cli.Cli {
@@ -52,8 +53,15 @@ fn run(options: Options) -> Bool {
   conditions = Conditions { loss: options.loss, max_delay: options.delay }
   var world = Simulation.new(story, conditions, options.seed)
   rounds: Int = options.rounds else default_rounds(story)
-  for _ in 0..rounds { world.play_round() }
+  var tracer = report.Tracer.new(story, world)
+  for _ in 0..rounds {
+    world.play_round()
+    if options.trace {
+      for line in tracer.changes(world) { Console.print(line) }
+    }
+  }
 
+  if options.trace { Console.print("") }
   Console.print(report.render(story, world, quorum).trim_end())
   report.best_proof(world.witnesses) is not none
 }

@@ -118,6 +118,27 @@ test "a lone witness catches a log that changes its story" with scenarios {
   })
 }
 
+test "a trace follows the bisection, and doesn't change the run" with scenarios {
+  story = "witnesses ann bob\nhistory main 4\nhistory evil 4 forks main at 3\n"
+    + "show main to ann\nshow evil to bob\nat 20 leave bob"
+  with_tool(() => {
+    plain = run_command("- --loss 0 --delay 1", input: story).stdout
+    expect run_command("- --loss 0 --delay 1 --trace", input: story).stdout == """
+      round 1: ann endorses main@4
+      round 1: bob endorses evil@4
+      round 2: ann endorses nothing, and places a fork in entries 1 to 4
+      round 2: bob endorses nothing, and places a fork in entries 1 to 4
+      round 4: ann endorses main@2, and places a fork in entries 3 to 4
+      round 4: bob endorses main@2, and places a fork in entries 3 to 4
+      round 6: ann endorses main@2, and places a fork in entry 3
+      round 6: bob endorses main@2, and places a fork in entry 3
+      round 20: bob is absent
+
+      {plain}
+      """
+  })
+}
+
 test "a seed repeats its run, and another gives another" with scenarios {
   with_tool(() => {
     expect run_command("two-faced --seed 2") == run_command("two-faced --seed 2")

@@ -67,6 +67,34 @@ fn corroborated_length(
   if best is some(found) { min(longest, found.agreed) } else { longest }
 }
 
+// Follows a run, and says whose position changes.
+pub type Tracer { names: List<Text>, positions: List<Text> }
+
+pub fn Tracer.new(scenario: Scenario, simulation: Simulation) -> Tracer {
+  positions = simulation.witnesses.map(witness => position(simulation, witness))
+  Tracer { names: scenario.witnesses, positions }
+}
+
+// Returns a line for each witness whose position has changed since the last call.
+pub fn Tracer.changes(edit self, simulation: Simulation) -> List<Text> {
+  var lines = List<Text>()
+  for id, witness in simulation.witnesses {
+    now = position(simulation, witness)
+    if now == @positions[id] { continue }
+    lines.push("round {simulation.round}: {@names[id]} {now}")
+    @positions[id] = now
+  }
+
+  lines
+}
+
+fn position(simulation: Simulation, witness: Witness) -> Text {
+  if not simulation.is_present[witness.id] { return "is absent" }
+  endorsement = "endorses {witness.endorsed()}"
+  proofs = describe_proofs(witness) else return endorsement
+  "{endorsement}, and places a fork in {proofs}"
+}
+
 fn verdict(best: ForkProof?) -> Text {
   found = best else return "No witness found a fork.\n"
   labels = ["{found.left}", "{found.right}"].sorted()
