@@ -16,7 +16,7 @@ data Options {
   loss: Percent = 20,    // the share of messages that are lost
   delay: Round = 2,      // the most rounds that a message takes
   quorum: Quorum?,       // how many witnesses it takes to corroborate (default: a majority)
-  rounds: Round?,        // when to stop (default: the last event + 200 + 2 for each witness)
+  rounds: Round?,        // when to stop (default: the last event + 1000 + 2 for each witness)
   seed: Int = 1,         // another seed gives other partners, losses and delays
   trace: Bool,           // print each change in what a witness endorses or can prove
 }
@@ -33,10 +33,10 @@ fn read_scenario(file: cli.FileOrDash) -> Scenario {
   scenario.parse(text) catch problem { fail BadInput { message: "{problem}" } }
 }
 
-// A bisection takes a few rounds for each halving, and hearing from a quorum takes longer the more
-// witnesses there are.
+// With the default loss and delay, this is ample for bisecting the longest history. Hearing from a
+// quorum takes longer the more witnesses there are.
 fn default_rounds(story: Scenario) -> Int {
-  (story.events.last()?.round else 0) + 200 + 2 * story.witnesses.size
+  (story.events.last()?.round else 0) + 1000 + 2 * story.witnesses.size
 }
 
 // Returns whether a fork was found.

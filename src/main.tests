@@ -111,6 +111,15 @@ test "a run that's cut short reports the range that the fork is in" with scenari
   })
 }
 
+test "by default, there's time to bisect the longest history" with scenarios {
+  story = "witnesses ann bob\nhistory main 72057594037927936\n"
+    + "history evil 72057594037927936 forks main at 72057594037927936\n"
+    + "show main to ann\nshow evil to bob"
+  with_tool(() => {
+    expect run_command("-", input: story).stdout.starts_with("FORK at entry 72057594037927936.\n")
+  })
+}
+
 test "a lone witness catches a log that changes its story" with scenarios {
   story = "witnesses ann\n{two_histories}show main to ann\nat 5 show evil to ann"
   with_tool(() => {
