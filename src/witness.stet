@@ -26,6 +26,8 @@ pub type Witness {
   pub readonly evidence: Evidence,
   tally: Tally,  // how much of `shown` each other witness has endorsed
 }
+  claim @tally.length_of(@id) == 0
+
   // A witness never forgets a fork, and never changes sides.
   claim every method {
     (old self).shown.head.is_prefix_of(@shown.head) and every length: Size {
@@ -41,6 +43,13 @@ pub fn Witness.new(id: WitnessId) -> Witness {
 
 spec fn Witness.may_endorse(self, checkpoint: Checkpoint) -> Bool {
   checkpoint.is_prefix_of(@shown.head) and not @evidence.forks_within(checkpoint.length)
+}
+
+// What every digest that leaves a witness is like.
+spec fn Witness.may_send(self, digest: Digest) -> Bool {
+  @may_endorse(digest.endorsed)
+    and digest.seen.is_prefix_of(@shown.head)
+    and (digest.fork is none) == @evidence.held.is_empty()
 }
 
 // Whether one of the witness's history and the checkpoint's is a prefix of the other.
@@ -67,6 +76,7 @@ pub fn Witness.corroborated(self, quorum: Quorum) -> Checkpoint {
 
 // The log shows the witness a history. One that contradicts what it showed before is a fork too.
 pub fn Witness.see(edit self, history: History) {
+  claim identical(@tally, old @tally)
   claim if (old self).is_consistent_with(history.head) {
     @evidence.held == old @evidence.held and history.head.is_prefix_of(@shown.head)
   } else {
@@ -82,8 +92,7 @@ pub fn Witness.see(edit self, history: History) {
 
 // Describes the first `limit` entries at most.
 fn Witness.digest(self, limit: Size) -> Digest {
-  claim @may_endorse(result.endorsed) and result.seen.is_prefix_of(@shown.head)
-  claim (result.fork is none) == @evidence.held.is_empty()
+  claim @may_send(result)
 
   fork = @evidence.best()
   var length = min(limit, @shown.head.length)
@@ -102,10 +111,11 @@ fn Witness.digest(self, limit: Size) -> Digest {
 // Asking again every round is what makes up for lost messages.
 pub fn Witness.tick(edit self, partner: WitnessId) -> List<Envelope> {
   claim every envelope in result {
-    if envelope.message.digest() is some(digest) { @may_endorse(digest.endorsed) }
+    if envelope.message.digest() is some(digest) { @may_send(digest) }
   }
 
   claim if old @evidence.held.is_empty() { @evidence.held.is_empty() }
+  claim identical(@tally, old @tally)
 
   @evidence.review(@shown)
   var outbox: List<Envelope> = [@envelope(partner, :gossip(@digest(@shown.head.length)))]
@@ -121,7 +131,7 @@ pub fn Witness.tick(edit self, partner: WitnessId) -> List<Envelope> {
 // Returns the response, if the message calls for one.
 pub fn Witness.receive(edit self, from: WitnessId, message: Message) -> Envelope? {
   claim if result is some(response) and response.message.digest() is some(digest) {
-    @may_endorse(digest.endorsed)
+    @may_send(digest)
   }
 
   // A proof that arrives is binding from then on.

@@ -130,3 +130,22 @@ test "one disagreement is bisected once, and what's been narrowed stays endorsed
     endorsed = witnesses[0].endorsed().length
   }
 }
+
+test "answers are passed on, so a bisection can finish after its source has left" {
+  var witnesses = witnesses_shown([honest(), forked_at(37), honest()])
+  for envelope in witnesses[1].tick(2) { _ = witnesses[2].receive(1, envelope.message) }
+  talk(edit witnesses, 0, 1)
+  expect witnesses[2].endorsed().length == 0
+
+  talk(edit witnesses, 0, 2)
+  expect witnesses[2].endorsed() == honest().checkpoint(36)
+}
+
+test "if nobody can answer, a witness endorses only what it had narrowed" {
+  var witnesses = witnesses_shown([honest(), forked_at(70), honest()])
+  for _ in 0..2 { take_turn(edit witnesses, 0, 1) }
+
+  witnesses[1] = Witness.new(1)
+  talk(edit witnesses, 0, 2)
+  for id in [0, 2] { expect witnesses[id].endorsed() == honest().checkpoint(64) }
+}
