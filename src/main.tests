@@ -111,6 +111,24 @@ test "a run that's cut short reports the range that the fork is in" with scenari
   })
 }
 
+test "a proof that can't be narrowed still holds a witness back after an exact one" with scenarios {
+  story = "witnesses ann bob\n{two_histories}history early 100 forks main at 20\n"
+    + "show main to ann\nshow early to bob\nat 2 leave bob\nat 9 show evil to ann"
+  with_tool(() => {
+    report = run_command("- --loss 0 --delay 1", input: story).stdout
+    expect report.starts_with("FORK at entry 70.\n")
+    expect report.contains("main@100   nothing    nothing       entry 70, and 1 more unfinished\n")
+  })
+}
+
+test "witnesses who are shown nothing endorse nothing" with scenarios {
+  with_tool(() => {
+    result = run_command("-", input: "witnesses ann bob")
+    expect result.exit_code == 0
+    expect result.stdout.contains("bob      nothing  nothing   nothing       none\n")
+  })
+}
+
 test "by default, there's time to bisect the longest history" with scenarios {
   story = "witnesses ann bob\nhistory main 72057594037927936\n"
     + "history evil 72057594037927936 forks main at 72057594037927936\n"

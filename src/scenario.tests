@@ -51,6 +51,9 @@ test mistake_in {
   "at 0 leave ann"                  => `line 3: expected a number from 1 to 2^56, but got "0"`
   "at 5"                            => "line 3: expected `at ROUND` and then show, leave or return"
   "leave"                           => "line 3: expected `leave WITNESS...`"
+  "return"                          => "line 3: expected `return WITNESS...`"
+  "at 5 witnesses bob"              => "line 3: expected `witnesses NAME...` on a line of its own"
+  "history e"                       => "line 3: expected `history NAME LENGTH [forks NAME at ENTRY]` on a line of its own"
   "dance"                           => "line 3: expected witnesses, history, show, leave, return or at"
 }
 
