@@ -34,12 +34,7 @@ pub fn Evidence.safe_length(self, length: Size) -> Size {
   claim result == length or any each in @held { result == each.fork.agreed }
 
   var safe = length
-  for at, each in @held {
-    invariant every earlier in @held[..at] { safe <= earlier.fork.agreed }
-
-    safe = min(safe, each.fork.agreed)
-  }
-
+  for each in @held { safe = min(safe, each.fork.agreed) }
   safe
 }
 
@@ -77,13 +72,7 @@ pub fn Evidence.review(edit self, own: History) {
   claim every length: Size { @forks_within(length) == (old self).forks_within(length) }
 
   before = replace(edit @held, [])
-  for at, each in before {
-    invariant every length: Size {
-      @forks_within(length) == any earlier in before[..at] { earlier.fork.forks_within(length) }
-    }
-
-    @hold(each.fork, each.source, own)
-  }
+  for each in before { @hold(each.fork, each.source, own) }
 }
 
 // Returns the questions that the proofs are waiting on, each with its proof's source.

@@ -23,7 +23,6 @@ pub fn ForkProof.of(left: Checkpoint, right: Checkpoint) -> ForkProof? {
 
   if left.length != right.length or left == right { return none }
   proof log.empty_prefix(left, right)
-  proof log.whole_prefix(left)
   proof log.whole_prefix(right)
   ForkProof { left, right, agreed: 0 }
 }
@@ -87,8 +86,6 @@ pub fn ForkProof.narrowed(self, look_up: fn(Question) -> Answer?) -> ForkProof {
 
   var current = self
   while not current.is_exact() {
-    invariant every length: Size { current.forks_within(length) == @forks_within(length) }
-
     (about_left, about_right) = current.questions()
     left = look_up(about_left) else break
     right = look_up(about_right) else break

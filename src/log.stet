@@ -59,11 +59,7 @@ proof fn cut_twice(branches: [Branch], longer: Size, shorter: Size) {
   claim branches_within(branches_within(branches, longer), shorter)
     == branches_within(branches, shorter)
 
-  if branches.last() is some(last) {
-    earlier = branches[..branches.size - 1]
-    cut_twice(earlier, longer, shorter)
-    prove branches == earlier + [last]
-  }
+  if branches.size > 0 { cut_twice(branches[..branches.size - 1], longer, shorter) }
 }
 
 spec fn branches_within(branches: [Branch], length: Size) -> [Branch] {
@@ -118,6 +114,5 @@ pub fn History.answer(self, question: Question) -> Answer? {
   claim if result is some(answer) { answer.question == question }
 
   if question.length > question.whole.length or not @has(question.whole) { return none }
-  proof prefix_of_prefix(@head, question.whole.length, question.length)
   Answer { question, prefix: @checkpoint(question.length) }
 }

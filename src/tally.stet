@@ -51,12 +51,7 @@ proof fn counts_around(sorted: [Size], at: Int, bar: Size) {
   claim (sorted.count(length => length >= bar) >= sorted.size - at) == (sorted[at] >= bar)
 
   if sorted[at] >= bar {
-    count_join(sorted[..at], sorted[at..], length => length >= bar)
-    prove every length in sorted[at..] { length >= bar }
     prove sorted[at..].count(length => length >= bar) == sorted.size - at
-  } else {
-    count_join(sorted[..at + 1], sorted[at + 1..], length => length >= bar)
-    prove sorted[..at + 1].count(length => length >= bar) == 0
   }
 }
 
