@@ -37,6 +37,7 @@ pub type Witness {
 
 pub fn Witness.new(id: WitnessId) -> Witness {
   claim result.evidence.held.is_empty()
+  claim every other: WitnessId { result.tally.length_of(other) == 0 }
 
   Witness { id, shown: History.empty(), evidence: Evidence.new(), tally: Tally.new() }
 }
@@ -141,9 +142,13 @@ pub fn Witness.receive(edit self, from: WitnessId, message: Message) -> Envelope
     }
   }
 
-  // So is a checkpoint that differs from the witness's own.
+  // So is a checkpoint that differs from the witness's own, from the first entry where it does.
   claim if message.digest() is some(digest) and digest.seen.length <= @shown.head.length {
-    digest.seen.is_prefix_of(@shown.head) or @evidence.forks_within(digest.seen.length)
+    every length: Size {
+      if length <= digest.seen.length and digest.seen.prefix(length) != @shown.head.prefix(length) {
+        @evidence.forks_within(length)
+      }
+    }
   }
 
   // Being behind the sender, or ahead of it, changes nothing.
