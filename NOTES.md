@@ -20,3 +20,22 @@
 5. Nothing is called corroborated unless a quorum of different witnesses endorsed it.
 6. If witnesses who were shown different histories stay and can sometimes reach each other, everyone
    who stays ends up with a proof.
+
+## Other rules that a user would notice
+- An absent witness sends nothing, and misses both messages and whatever the log shows it then. It
+  remembers what it knew, and the report includes that.
+- A witness that's shown less than before keeps what it had. One that's shown a contradicting
+  history keeps the first, and holds a proof of the fork.
+- An endorsement that has been heard goes on counting after its witness leaves or endorses less. A
+  witness only counts those that it hears first-hand.
+- A history's row has the most of it that any witness found a quorum for, but stops before the fork
+  that the report shows. So two histories are both corroborated as far as they're the same, even if
+  nobody was shown one of them.
+- The report shows the shortest proof that anyone holds. "And 1 more unfinished" in a witness's row
+  is a wide proof whose fork may be earlier, and which holds that witness's endorsement back.
+- With a quorum of half or less, witnesses who haven't met can each corroborate a different side of
+  a fork.
+- The events of one round happen in the order written, before its messages arrive. Events after
+  `--rounds` don't happen.
+- A name can't have a space, `@`, `#` or a control character in it. A history has to fork from
+  another at an entry that both have. Two that are declared without `forks` differ from entry 1.
