@@ -41,9 +41,18 @@ fn default_rounds(story: Scenario) -> Int {
 
 // Returns whether a fork was found.
 fn run(options: Options) -> Bool {
+  // The report uses the user's quorum, or else more than half of the witnesses.
+  claim before report.render(_, reported, needed) {
+    if options.quorum is some(chosen) {
+      needed == chosen
+    } else {
+      2 * needed > reported.witnesses.size
+    }
+  }
+
   story = read_scenario(options.file)
   count = story.witnesses.size
-  quorum: Quorum = options.quorum else (count / 2 + 1)
+  quorum = options.quorum else tally.majority_of(count)
   if quorum > count {
     fail BadInput {
       message: "--quorum is {quorum}, but the scenario has only {count.with_noun("witness", "witnesses")}",

@@ -79,6 +79,26 @@ test "when every message is lost, nothing is proved or corroborated" with scenar
 
 const two_histories = "history main 100\nhistory evil 100 forks main at 70\n"
 
+test "the default quorum is the smallest majority, of an odd or an even number" with scenarios {
+  with_tool(() => {
+    for (count, quorum) in [(1, 1), (2, 2), (3, 2), (4, 3), (5, 3), (6, 4)] {
+      story = "witnesses " + List.filled_by(count, id => "w{id}").join(" ")
+      expect run_command("- --rounds 1", input: story).stdout.contains("a quorum of {quorum}. ")
+    }
+  })
+}
+
+test "two halves that never meet corroborate neither side, unless half is a quorum" with scenarios {
+  story = "witnesses ann bob cat dan\n{two_histories}leave cat dan\nshow main to ann bob\n"
+    + "at 50 leave ann bob\nat 60 return cat dan\nat 60 show evil to cat dan"
+  with_tool(() => {
+    expect run_command("-", input: story).stdout
+      .contains("main         100             0\nevil         100             0\n")
+    expect run_command("- --quorum 2", input: story).stdout
+      .contains("main         100           100\nevil         100           100\n")
+  })
+}
+
 test "a history that nobody reported is corroborated only where it's shared" with scenarios {
   with_tool(() => {
     result = run_command("-", input: "witnesses ann bob\n{two_histories}show main to ann bob")

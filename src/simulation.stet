@@ -17,6 +17,8 @@ pub type Simulation {
 }
 
 pub fn Simulation.new(scenario: Scenario, conditions: Conditions, seed: Int) -> Simulation {
+  claim result.witnesses.size == scenario.witnesses.size
+
   Simulation {
     witnesses: List.filled_by(scenario.witnesses.size, id => Witness.new(id)),
     is_present: List.filled(scenario.witnesses.size, true),
@@ -27,6 +29,8 @@ pub fn Simulation.new(scenario: Scenario, conditions: Conditions, seed: Int) -> 
 }
 
 pub fn Simulation.play_round(edit self) {
+  claim @witnesses.size == old @witnesses.size
+
   @round += 1
   @apply_events()
   @deliver(@round)

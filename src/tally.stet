@@ -3,6 +3,13 @@ import ./evidence { WitnessId }
 
 pub type Quorum = Int where it >= 1
 
+// The smallest quorum that two separate groups of these witnesses can't both reach.
+pub fn majority_of(witness_count: Size) -> Quorum {
+  claim 2 * result > witness_count and 2 * (result - 1) <= witness_count
+
+  witness_count / 2 + 1
+}
+
 // An endorsement is like a signature: once it's given, a later and shorter one doesn't take it
 // back. So the order in which they arrive doesn't matter.
 pub type Tally { longest: Map<WitnessId, Size> }
