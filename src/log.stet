@@ -19,6 +19,7 @@ Checkpoint is Shown {
 }
 
 fn Checkpoint.cut(self, length: Size) -> Checkpoint {
+  require length <= @length
   claim result.length == length
   claim result.branches.value == branches_within(@branches.value, length)
 
@@ -32,13 +33,14 @@ fn Checkpoint.cut(self, length: Size) -> Checkpoint {
   }
 }
 
-// The checkpoint of the first `length` entries. Claims may use this, but a witness can't.
+// The checkpoint of the first `length` entries, or of them all if there are fewer, so that it never
+// speaks of an entry that wasn't shown. Claims may use this, but a witness can't.
 pub spec fn Checkpoint.prefix(self, length: Size) -> Checkpoint {
   opaque
 
-  claim result.length == length
+  claim result.length == min(length, @length)
 
-  @cut(length)
+  @cut(min(length, @length))
 }
 
 pub spec fn Checkpoint.is_prefix_of(self, whole: Checkpoint) -> Bool {
@@ -51,7 +53,7 @@ pub proof fn prefix_of_prefix(whole: Checkpoint, longer: Size, shorter: Size) {
   about whole.prefix(longer), whole.prefix(shorter)
   claim whole.prefix(longer).prefix(shorter) == whole.prefix(shorter)
 
-  cut_twice(whole.branches.value, longer, shorter)
+  cut_twice(whole.branches.value, min(longer, whole.length), min(shorter, whole.length))
 }
 
 proof fn cut_twice(branches: [Branch], longer: Size, shorter: Size) {

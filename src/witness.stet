@@ -28,6 +28,9 @@ pub type Witness {
 }
   claim @tally.length_of(@id) == 0
 
+  // A longer count would back whichever history the witness was shown next.
+  claim every other: WitnessId { @tally.length_of(other) <= @shown.head.length }
+
   // A witness never forgets a fork, and never changes sides.
   claim every method {
     (old self).shown.head.is_prefix_of(@shown.head) and every length: Size {
@@ -56,6 +59,12 @@ spec fn Witness.may_send(self, digest: Digest) -> Bool {
 // Whether one of the witness's history and the checkpoint's is a prefix of the other.
 spec fn Witness.is_consistent_with(self, checkpoint: Checkpoint) -> Bool {
   checkpoint.is_prefix_of(@shown.head) or @shown.head.is_prefix_of(checkpoint)
+}
+
+// How many of the witness's entries a message shows that its sender endorses.
+spec fn Witness.credit(self, from: WitnessId, message: Message) -> Size {
+  digest = message.digest() else return 0
+  if from != @id and digest.endorsed.is_prefix_of(@shown.head) { digest.endorsed.length } else { 0 }
 }
 
 pub fn Witness.endorsed(self) -> Checkpoint {
@@ -159,14 +168,14 @@ pub fn Witness.receive(edit self, from: WitnessId, message: Message) -> Envelope
     none => @evidence.held == old @evidence.held
   }
 
-  // The tally grows only by what this sender has endorsed of this witness's own history.
+  // The tally counts what this sender has endorsed of this witness's own history, and nothing else.
   claim every other: WitnessId {
-    @tally.length_of(other) == (old self).tally.length_of(other)
-      or (other == from
-        and from != @id
-        and message.digest() is some(digest)
-        and digest.endorsed == @shown.head.prefix(@tally.length_of(other)))
+    before = (old self).tally.length_of(other)
+    @tally.length_of(other)
+      == if other == from { max(before, @credit(from, message)) } else { before }
   }
+
+  claim identical(@shown, old @shown)
 
   match message {
     :gossip(digest) => {

@@ -102,6 +102,23 @@ test "an endorsement of another history doesn't count" {
   expect witnesses[0].corroborated(2).length == 0
 }
 
+test "an endorsement that's too long to check doesn't back what the witness is shown next" {
+  var witnesses = witnesses_shown([honest().shortened(30), honest()])
+  for envelope in witnesses[1].tick(0) { _ = witnesses[0].receive(1, envelope.message) }
+  witnesses[0].see(forked_at(37))
+  expect witnesses[0].endorsed() == forked_at(37).head
+  expect witnesses[0].corroborated(2).length == 0
+}
+
+test "an endorsement that was overtaken doesn't take back a longer one" {
+  var witnesses = witnesses_shown([honest(), honest().shortened(30)])
+  earlier = witnesses[1].tick(0)
+  witnesses[1].see(honest())
+  later = witnesses[1].tick(0)
+  for envelope in later + earlier { _ = witnesses[0].receive(1, envelope.message) }
+  expect witnesses[0].corroborated(2) == honest().head
+}
+
 test "a proof takes back what was corroborated beyond its fork" {
   var witnesses = witnesses_shown([honest(), honest(), forked_at(37)])
   talk(edit witnesses, 0, 1)
