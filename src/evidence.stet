@@ -38,9 +38,18 @@ pub fn Evidence.safe_length(self, length: Size) -> Size {
   safe
 }
 
+pub spec fn Evidence.holds(self, found: ForkProof) -> Bool {
+  any each in @held { each.fork == found }
+}
+
+pub spec fn Evidence.has_none_better_than(self, found: ForkProof) -> Bool {
+  every each in @held { found.is_as_good_as(each.fork) }
+}
+
 // The proof that's worth passing on: the shortest, and of those the narrowest.
 pub fn Evidence.best(self) -> ForkProof? {
   claim (result is none) == @held.is_empty()
+  claim if result is some(best) { @holds(best) and @has_none_better_than(best) }
 
   @held.min_by(each => each.fork.rank())?.fork
 }

@@ -38,6 +38,21 @@ test "a shorter proof doesn't displace a wide one whose fork may be earlier" {
   expect evidence.held.map(each => each.fork) == [exact_proof(20)]
 }
 
+test "of two proofs of one length, the narrower is the best, whichever came first" {
+  wide = wide_proof(honest(), forked_at(20))
+  narrow = wide_proof(honest(), forked_at(70)).narrowed(question => {
+    if question.length == 64 {
+      honest().answer(question) else forked_at(70).answer(question)
+    } else {
+      none
+    }
+  })
+
+  var evidence = Evidence.new()
+  for found in each([wide, narrow], [narrow, wide]) { evidence.hold(found, 1, honest()) }
+  expect evidence.held.size == 2 and evidence.best() == narrow
+}
+
 test "a proof is held once, whichever way round it comes" {
   var evidence = Evidence.new()
   evidence.hold(wide_proof(honest(), forked_at(70)), 1, honest())

@@ -35,6 +35,12 @@ pub fn ForkProof.is_exact(self) -> Bool { @agreed + 1 == @length() }
 // Orders proofs from the best to the worst: shorter ones first, and then narrower ones.
 pub fn ForkProof.rank(self) -> (Int, Int) { (@length(), -@agreed) }
 
+// Whether this proof is shorter than `other`, or as short and at least as narrow.
+pub spec fn ForkProof.is_as_good_as(self, other: ForkProof) -> Bool {
+  @left.length < other.left.length
+    or (@left.length == other.left.length and @agreed >= other.agreed)
+}
+
 // Whether someone who holds this proof loses nothing by dropping `other`.
 pub fn ForkProof.supersedes(self, other: ForkProof) -> Bool {
   claim if result {

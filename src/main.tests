@@ -131,6 +131,17 @@ test "a run that's cut short reports the range that the fork is in" with scenari
   })
 }
 
+test "of unfinished proofs of one length, the report shows the narrowest" with scenarios {
+  // cat hears of the fork, and leaves before the first answer.
+  story = "witnesses {each("cat ann bob", "ann bob cat")}\n{two_histories}"
+    + "show main to ann cat\nshow evil to bob\nat 4 leave cat"
+  with_tool(() => {
+    report = run_command("- --loss 0 --delay 1 --rounds 5", input: story).stdout
+    expect report.contains("cat (absent)  main@100  nothing   nothing       entries 1 to 100\n")
+    expect report.starts_with("FORK somewhere in entries 65 to 100.\n")
+  })
+}
+
 test "a proof that can't be narrowed still holds a witness back after an exact one" with scenarios {
   story = "witnesses ann bob\n{two_histories}history early 100 forks main at 20\n"
     + "show main to ann\nshow early to bob\nat 2 leave bob\nat 9 show evil to ann"

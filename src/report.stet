@@ -11,6 +11,13 @@ import ./witness { Witness }
 // The best proof that any of the witnesses holds, whether present or not.
 pub fn best_proof(witnesses: [Witness]) -> ForkProof? {
   claim (result is none) == witnesses.all(witness => witness.evidence.held.is_empty())
+  claim if result is some(best) {
+    any witness in witnesses { witness.evidence.holds(best) }
+  }
+
+  claim if result is some(best) {
+    every witness in witnesses { witness.evidence.has_none_better_than(best) }
+  }
 
   witnesses.filter_map(witness => witness.evidence.best()).min_by(found => found.rank())
 }

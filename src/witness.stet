@@ -51,9 +51,10 @@ spec fn Witness.may_endorse(self, checkpoint: Checkpoint) -> Bool {
 
 // What every digest that leaves a witness is like.
 spec fn Witness.may_send(self, digest: Digest) -> Bool {
-  @may_endorse(digest.endorsed)
-    and digest.seen.is_prefix_of(@shown.head)
-    and (digest.fork is none) == @evidence.held.is_empty()
+  @may_endorse(digest.endorsed) and digest.seen.is_prefix_of(@shown.head) and match digest.fork {
+    some(passed_on) => @evidence.holds(passed_on) and @evidence.has_none_better_than(passed_on)
+    none => @evidence.held.is_empty()
+  }
 }
 
 // Whether one of the witness's history and the checkpoint's is a prefix of the other.
