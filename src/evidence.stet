@@ -28,9 +28,15 @@ pub spec fn Evidence.forks_within(self, length: Size) -> Bool {
   any each in @held { each.fork.forks_within(length) }
 }
 
+// Whether bisection has shown that a prefix of this length comes before every fork.
+pub spec fn Evidence.clears(self, length: Size) -> Bool {
+  every each in @held { length <= each.fork.agreed }
+}
+
 // Returns how many of the first `length` entries are known to come before every fork.
 pub fn Evidence.safe_length(self, length: Size) -> Size {
   claim result <= length and not @forks_within(result)
+  claim @clears(result)
   claim result == length or any each in @held { result == each.fork.agreed }
 
   var safe = length
@@ -70,6 +76,11 @@ pub fn Evidence.hold(edit self, found: ForkProof, source: WitnessId, own: Histor
     @forks_within(length) == ((old self).forks_within(length) or found.forks_within(length))
   }
 
+  // It holds the witness back no further than this proof calls for.
+  claim every length: Size {
+    if (old self).clears(length) and length <= found.agreed { @clears(length) }
+  }
+
   narrowed = found.narrowed(question => @answer(question, own))
   if @held.any(each => each.fork.supersedes(narrowed)) { return }
   @held.retain(each => not narrowed.supersedes(each.fork))
@@ -79,6 +90,9 @@ pub fn Evidence.hold(edit self, found: ForkProof, source: WitnessId, own: Histor
 // Narrows every proof by what has been learned since it was taken.
 pub fn Evidence.review(edit self, own: History) {
   claim every length: Size { @forks_within(length) == (old self).forks_within(length) }
+  claim every length: Size {
+    if (old self).clears(length) { @clears(length) }
+  }
 
   before = replace(edit @held, [])
   for each in before { @hold(each.fork, each.source, own) }

@@ -89,6 +89,7 @@ fn ForkProof.halve(edit self, left: Answer, right: Answer) {
 // Bisects until the proof is exact, or it needs an answer that `look_up` doesn't have.
 pub fn ForkProof.narrowed(self, look_up: fn(Question) -> Answer?) -> ForkProof {
   claim every length: Size { result.forks_within(length) == @forks_within(length) }
+  claim @agreed <= result.agreed and result.length() <= @length()
 
   var current = self
   while not current.is_exact() {

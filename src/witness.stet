@@ -72,6 +72,11 @@ pub fn Witness.endorsed(self) -> Checkpoint {
   claim @may_endorse(result)
   claim if @evidence.held.is_empty() { result == @shown.head }
 
+  // It's all that the witness was shown, as far as that's known to come before every fork.
+  claim every length: Size {
+    (length <= result.length) == (length <= @shown.head.length and @evidence.clears(length))
+  }
+
   @shown.checkpoint(@evidence.safe_length(@shown.head.length))
 }
 
@@ -79,6 +84,12 @@ pub fn Witness.endorsed(self) -> Checkpoint {
 pub fn Witness.corroborated(self, quorum: Quorum) -> Checkpoint {
   claim @may_endorse(result)
   claim result.length == 0 or 1 + @tally.backers(result.length) >= quorum
+  claim result.length <= @endorsed().length
+
+  // Nothing longer has both the witness's endorsement and a quorum.
+  claim every length: Size {
+    if result.length < length <= @endorsed().length { 1 + @tally.backers(length) < quorum }
+  }
 
   own = @endorsed().length
   others = Quorum.of(quorum - 1) else return @shown.checkpoint(own)
@@ -125,7 +136,10 @@ pub fn Witness.tick(edit self, partner: WitnessId) -> List<Envelope> {
     if envelope.message.digest() is some(digest) { @may_send(digest) }
   }
 
+  // Taking a turn finds no fork, and takes back no endorsement.
   claim if old @evidence.held.is_empty() { @evidence.held.is_empty() }
+  claim @endorsed().length >= (old self).endorsed().length
+  claim identical(@shown, old @shown)
   claim identical(@tally, old @tally)
 
   @evidence.review(@shown)
