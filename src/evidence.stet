@@ -16,6 +16,7 @@ pub type Evidence {
   // others finish the same bisection after the witness who gave them has left.
   answers: Map<Question, Answer> = Map(),
 }
+  claim every question, answer in @answers { answer.question == question }
 
 pub fn Evidence.new() -> Evidence {
   claim result.held.is_empty()
@@ -61,6 +62,9 @@ pub fn Evidence.best(self) -> ForkProof? {
 }
 
 pub fn Evidence.answer(self, question: Question, own: History) -> Answer? {
+  claim if result is some(found) { found.question == question }
+  claim if own.answer(question) is not none { result is not none }
+
   own.answer(question) else @answers.get(question)
 }
 

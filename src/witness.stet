@@ -31,6 +31,8 @@ pub type Witness {
   // A longer count would back whichever history the witness was shown next.
   claim every other: WitnessId { @tally.length_of(other) <= @shown.head.length }
 
+  claim every method { @id == old @id }
+
   // A witness never forgets a fork, and never changes sides.
   claim every method {
     (old self).shown.head.is_prefix_of(@shown.head) and every length: Size {
@@ -39,7 +41,7 @@ pub type Witness {
   }
 
 pub fn Witness.new(id: WitnessId) -> Witness {
-  claim result.evidence.held.is_empty()
+  claim result.id == id and result.shown.head.length == 0 and result.evidence.held.is_empty()
   claim every other: WitnessId { result.tally.length_of(other) == 0 }
 
   Witness { id, shown: History.empty(), evidence: Evidence.new(), tally: Tally.new() }
@@ -51,10 +53,17 @@ spec fn Witness.may_endorse(self, checkpoint: Checkpoint) -> Bool {
 
 // What every digest that leaves a witness is like.
 spec fn Witness.may_send(self, digest: Digest) -> Bool {
-  @may_endorse(digest.endorsed) and digest.seen.is_prefix_of(@shown.head) and match digest.fork {
+  has_best_proof = match digest.fork {
     some(passed_on) => @evidence.holds(passed_on) and @evidence.has_none_better_than(passed_on)
     none => @evidence.held.is_empty()
   }
+
+  @may_endorse(digest.endorsed) and digest.seen.is_prefix_of(@shown.head) and has_best_proof
+}
+
+// A witness writes only in its own name.
+spec fn Witness.may_post(self, envelope: Envelope) -> Bool {
+  envelope.from == @id and (envelope.message.digest() is not some(digest) or @may_send(digest))
 }
 
 // Whether one of the witness's history and the checkpoint's is a prefix of the other.
@@ -115,6 +124,7 @@ pub fn Witness.see(edit self, history: History) {
 // Describes the first `limit` entries at most.
 fn Witness.digest(self, limit: Size) -> Digest {
   claim @may_send(result)
+  claim result.endorsed.length == min(limit, @endorsed().length)
 
   fork = @evidence.best()
   var length = min(limit, @shown.head.length)
@@ -132,9 +142,13 @@ fn Witness.digest(self, limit: Size) -> Digest {
 // Once a round, a witness gossips to a partner, and asks whatever its bisections are waiting on.
 // Asking again every round is what makes up for lost messages.
 pub fn Witness.tick(edit self, partner: WitnessId) -> List<Envelope> {
-  claim every envelope in result {
-    if envelope.message.digest() is some(digest) { @may_send(digest) }
-  }
+  claim every envelope in result { @may_post(envelope) }
+
+  // The partner is sent all that the witness endorses.
+  claim result.first() is some(first)
+    and first.to == partner
+    and first.message is :gossip(digest)
+    and digest.endorsed == @endorsed()
 
   // Taking a turn finds no fork, and takes back no endorsement.
   claim if old @evidence.held.is_empty() { @evidence.held.is_empty() }
@@ -155,8 +169,17 @@ pub fn Witness.tick(edit self, partner: WitnessId) -> List<Envelope> {
 
 // Returns the response, if the message calls for one.
 pub fn Witness.receive(edit self, from: WitnessId, message: Message) -> Envelope? {
-  claim if result is some(response) and response.message.digest() is some(digest) {
-    @may_send(digest)
+  claim if result is some(response) { @may_post(response) and response.to == from }
+
+  // Gossip gets the witness's endorsement in reply, as far as its sender can check it.
+  claim if message is :gossip(heard) {
+    result?.message is some(:reply(digest))
+      and digest.endorsed.length == min(heard.seen.length, @endorsed().length)
+  }
+
+  // A question about the witness's own history is answered.
+  claim if message is :ask(question) and @shown.answer(question) is not none {
+    result?.message is some(:answer(answer)) and answer.question == question
   }
 
   // A proof that arrives is binding from then on.
