@@ -89,7 +89,11 @@ fn ForkProof.halve(edit self, left: Answer, right: Answer) {
 // Bisects until the proof is exact, or it needs an answer that `look_up` doesn't have.
 pub fn ForkProof.narrowed(self, look_up: fn(Question) -> Answer?) -> ForkProof {
   claim every length: Size { result.forks_within(length) == @forks_within(length) }
-  claim @agreed <= result.agreed and result.length() <= @length()
+  claim result.left.is_prefix_of(@left) and result.right.is_prefix_of(@right)
+  claim result.agreed >= @agreed
+  claim result.is_exact()
+    or look_up(result.questions().0) is none
+    or look_up(result.questions().1) is none
 
   var current = self
   while not current.is_exact() {
@@ -107,6 +111,9 @@ pub fn ForkProof.narrowed(self, look_up: fn(Question) -> Answer?) -> ForkProof {
 // Whoever has both histories can find their fork without asking anyone.
 pub fn ForkProof.between(a: History, b: History) -> ForkProof? {
   claim (result is none) == (a.head.is_prefix_of(b.head) or b.head.is_prefix_of(a.head))
+  claim if result is some(found) {
+    found.is_exact() and found.left.is_prefix_of(a.head) and found.right.is_prefix_of(b.head)
+  }
 
   length = min(a.head.length, b.head.length)
   wide = try ForkProof.of(a.checkpoint(length), b.checkpoint(length))

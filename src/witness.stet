@@ -111,7 +111,18 @@ pub fn Witness.see(edit self, history: History) {
   claim if (old self).is_consistent_with(history.head) {
     @evidence.held == old @evidence.held and history.head.is_prefix_of(@shown.head)
   } else {
-    not @evidence.held.is_empty()
+    not @evidence.held.is_empty() and identical(@shown, old @shown)
+  }
+
+  // A contradiction is binding from its first entry, and takes nothing away before that.
+  claim every length: Size {
+    if length <= min(history.head.length, old @shown.head.length) {
+      if history.head.prefix(length) == (old @shown).head.prefix(length) {
+        @evidence.clears(length) or not (old self).evidence.clears(length)
+      } else {
+        @evidence.forks_within(length)
+      }
+    }
   }
 
   if ForkProof.between(@shown, history) is some(found) {
@@ -204,6 +215,17 @@ pub fn Witness.receive(edit self, from: WitnessId, message: Message) -> Envelope
       @evidence.held == old @evidence.held
     }
     none => @evidence.held == old @evidence.held
+  }
+
+  // If such a sender passes a proof on, that's the only fork that the witness learns of.
+  claim if message.digest() is some(digest)
+      and digest.fork is some(given)
+      and @is_consistent_with(digest.seen) {
+    every length: Size {
+      if @evidence.forks_within(length) {
+        (old self).evidence.forks_within(length) or given.forks_within(length)
+      }
+    }
   }
 
   // The tally counts what this sender has endorsed of this witness's own history, and nothing else.
