@@ -1,11 +1,10 @@
-import ./log { Question }
-import ./samples { honest }
+import ./witness { Witness }
 
 // Sends 1,000 messages in round 1, and returns their numbers by the round in which they arrive.
 fn arrivals_by_round(edit network: Network) -> List<List<Size>> {
-  question = Question { whole: honest().head, length: 0 }
   for number in 0..1000 {
-    network.send(1, Envelope { from: number, to: 0, message: :ask(question) })
+    var sender = Witness.new(number)
+    for envelope in sender.tick(0) { network.send(1, envelope) }
   }
 
   List.filled_by(10, index => network.arrivals(index + 1).map(envelope => envelope.from))

@@ -11,7 +11,12 @@ pub data Digest { seen: Checkpoint, endorsed: Checkpoint, fork: ForkProof? }
 
 pub type Message = gossip(Digest) | reply(Digest) | ask(Question) | answer(Answer)
 
-pub data Envelope { from: WitnessId, to: WitnessId, message: Message }
+// Only this module can write an envelope, so nothing that carries one can change its sender.
+pub type Envelope {
+  pub readonly from: WitnessId,
+  pub readonly to: WitnessId,
+  pub readonly message: Message,
+}
 
 pub spec fn Message.digest(self) -> Digest? {
   match self {
