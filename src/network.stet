@@ -1,5 +1,7 @@
 // A network that loses, delays and reorders messages, the same way each time for a given seed.
 import random
+import ./evidence { WitnessId }
+import ./log { Checkpoint }
 import ./witness { Envelope }
 
 pub type Round = Int where it >= 1
@@ -23,6 +25,10 @@ pub fn Network.new(conditions: Conditions, take rng: random.Rng) -> Network {
   claim result.posted.size == 0
 
   Network { conditions, rng }
+}
+
+pub spec fn Network.has_endorsement(self, from: WitnessId, checkpoint: Checkpoint) -> Bool {
+  any envelope in @posted { envelope.from == from and envelope.endorses(checkpoint) }
 }
 
 pub fn Network.send(edit self, now: Round, take envelope: Envelope) {

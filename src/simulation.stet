@@ -2,9 +2,11 @@
 // while they run, and it tells them nothing but what the log and the network deliver.
 import random
 import ./evidence { WitnessId }
+import ./log { Checkpoint }
 import ./network { Conditions, Network, Round }
 import ./scenario { Event, Scenario }
-import ./witness { Witness }
+import ./tally { Quorum }
+import ./witness { Envelope, Witness, quorum_is_among }
 
 pub type Simulation {
   pub readonly round: Size = 0,  // the last one that was played
@@ -14,6 +16,23 @@ pub type Simulation {
   pub readonly missed: Int = 0,  // messages that arrived while their recipient was absent
   upcoming: List<Event>,         // the next one is last
   partners: random.Rng,
+}
+  claim every id, witness in @witnesses { witness.id == id }
+  claim every envelope in @network.posted { fits_its_sender(envelope, @witnesses) }
+  claim every witness in @witnesses { counts_only_what_was_sent(witness, @network) }
+
+// A message speaks only of the history that its sender was shown.
+spec fn fits_its_sender(envelope: Envelope, witnesses: [Witness]) -> Bool {
+  sender = witnesses.get(envelope.from) else return false
+  digest = envelope.message.digest() else return true
+  digest.endorsed.is_prefix_of(sender.shown.head)
+}
+
+spec fn counts_only_what_was_sent(witness: Witness, network: Network) -> Bool {
+  every other: WitnessId {
+    counted = witness.heard_from(other)
+    counted == 0 or network.has_endorsement(other, witness.shown.head.prefix(counted))
+  }
 }
 
 pub fn Simulation.new(scenario: Scenario, conditions: Conditions, seed: Int) -> Simulation {
@@ -70,4 +89,56 @@ fn Simulation.pick_partner(edit self, id: WitnessId) -> WitnessId? {
   count = @witnesses.size
   if count == 1 { return none }
   (id + @partners.between(1, count - 1)) % count
+}
+
+// Whether the witness endorses the checkpoint now, or has done so in a message.
+spec fn Simulation.has_endorsed(self, witness: Witness, checkpoint: Checkpoint) -> Bool {
+  witness.endorses(checkpoint) or @network.has_endorsement(witness.id, checkpoint)
+}
+
+// How many different witnesses have endorsed the checkpoint by now, whoever has heard of it.
+pub spec fn Simulation.endorsers(self, checkpoint: Checkpoint) -> Int {
+  @witnesses.count(witness => @has_endorsed(witness, checkpoint))
+}
+
+pub proof fn corroborated_has_a_quorum(
+  simulation: Simulation,
+  witness: Witness,
+  quorum: Quorum,
+  checkpoint: Checkpoint,
+) {
+  require simulation.witnesses.has(witness)
+  require checkpoint.length > 0, witness.has_quorum_for(checkpoint, quorum)
+  claim simulation.endorsers(checkpoint) >= quorum
+
+  endorsers = simulation.witnesses.filter(each => simulation.has_endorsed(each, checkpoint))
+  ids = endorsers.map(each => each.id)
+  prove every other: WitnessId {
+    if witness.heard_from(other) >= checkpoint.length { ids.has(other) }
+  } by {
+    prove simulation.network.has_endorsement(other, checkpoint)
+    prove other < simulation.witnesses.size
+    prove endorsers.has(simulation.witnesses[other])
+  }
+
+  prove endorsers.has(witness)
+  prove ids.has(witness.id)
+  quorum_is_among(witness, checkpoint, quorum, ids)
+}
+
+// The harm that a quorum is there to prevent.
+pub proof fn majorities_never_back_both_sides(
+  simulation: Simulation,
+  a: Checkpoint,
+  b: Checkpoint,
+) {
+  require 2 * simulation.endorsers(a) > simulation.witnesses.size
+  require 2 * simulation.endorsers(b) > simulation.witnesses.size
+  claim a.is_prefix_of(b) or b.is_prefix_of(a)
+
+  counts_overlap(
+    simulation.witnesses,
+    witness => simulation.has_endorsed(witness, a),
+    witness => simulation.has_endorsed(witness, b),
+  )
 }

@@ -53,6 +53,18 @@ pub fn Tally.length_backed_by(self, quorum: Quorum) -> Size {
   lengths[at]
 }
 
+pub proof fn backers_are_among(tally: Tally, length: Size, ids: [WitnessId]) {
+  require length > 0
+  require every witness: WitnessId {
+    if tally.length_of(witness) >= length { ids.has(witness) }
+  }
+
+  claim tally.backers(length) <= ids.size
+
+  backing = tally.longest.entry_list().filter(entry => entry.value >= length)
+  pigeonhole(backing, entry => entry.key, ids)
+}
+
 proof fn counts_around(sorted: [Size], at: Int, bar: Size) {
   require 0 <= at < sorted.size, sorted.is_sorted()
   claim (sorted.count(length => length >= bar) >= sorted.size - at) == (sorted[at] >= bar)

@@ -25,6 +25,11 @@ pub spec fn Message.digest(self) -> Digest? {
   }
 }
 
+// Whether the sender endorses this checkpoint in it, alone or as part of a longer one.
+pub spec fn Envelope.endorses(self, checkpoint: Checkpoint) -> Bool {
+  @message.digest() is some(digest) and checkpoint.is_prefix_of(digest.endorsed)
+}
+
 pub type Witness {
   pub readonly id: WitnessId,
   pub readonly shown: History,
@@ -50,6 +55,17 @@ pub fn Witness.new(id: WitnessId) -> Witness {
   claim every other: WitnessId { result.tally.length_of(other) == 0 }
 
   Witness { id, shown: History.empty(), evidence: Evidence.new(), tally: Tally.new() }
+}
+
+// How much of the witness's own history it has heard `other` endorse.
+pub spec fn Witness.heard_from(self, other: WitnessId) -> Size { @tally.length_of(other) }
+
+pub spec fn Witness.endorses(self, checkpoint: Checkpoint) -> Bool {
+  checkpoint.is_prefix_of(@shown.head) and @evidence.clears(checkpoint.length)
+}
+
+pub spec fn Witness.has_quorum_for(self, checkpoint: Checkpoint, quorum: Quorum) -> Bool {
+  @endorses(checkpoint) and 1 + @tally.backers(checkpoint.length) >= quorum
 }
 
 spec fn Witness.may_endorse(self, checkpoint: Checkpoint) -> Bool {
@@ -97,8 +113,7 @@ pub fn Witness.endorsed(self) -> Checkpoint {
 // The longest prefix that the witness endorses, and has heard enough others endorse for a quorum.
 pub fn Witness.corroborated(self, quorum: Quorum) -> Checkpoint {
   claim @may_endorse(result)
-  claim result.length == 0 or 1 + @tally.backers(result.length) >= quorum
-  claim result.length <= @endorsed().length
+  claim result.length == 0 or @has_quorum_for(result, quorum)
 
   // Nothing longer has both the witness's endorsement and a quorum.
   claim every length: Size {
@@ -271,4 +286,21 @@ fn Witness.compare(edit self, from: WitnessId, digest: Digest) {
 
 fn Witness.envelope(self, to: WitnessId, take message: Message) -> Envelope {
   Envelope { from: @id, to, message }
+}
+
+// A quorum is made of different witnesses, so a list that has them all is at least that long.
+pub proof fn quorum_is_among(
+  witness: Witness,
+  checkpoint: Checkpoint,
+  quorum: Quorum,
+  ids: [WitnessId],
+) {
+  require checkpoint.length > 0, witness.has_quorum_for(checkpoint, quorum), ids.has(witness.id)
+  require every other: WitnessId {
+    if witness.heard_from(other) >= checkpoint.length { ids.has(other) }
+  }
+
+  claim ids.size >= quorum
+
+  tally.backers_are_among(witness.tally, checkpoint.length, ids.filter(id => id != witness.id))
 }
