@@ -2,9 +2,9 @@
 // where the scenario says that its histories fork.
 import unicode
 import ./fork { ForkProof }
-import ./log { Checkpoint, History }
+import ./log { Checkpoint, History, empty_prefix }
 import ./scenario { Scenario }
-import ./simulation { Simulation }
+import ./simulation { Simulation, corroborated_has_a_quorum, majorities_never_back_both_sides }
 import ./tally { Quorum }
 import ./witness { Witness }
 
@@ -29,7 +29,7 @@ pub fn render(scenario: Scenario, simulation: Simulation, quorum: Quorum) -> Tex
 
   var history_rows: List<List<Text>> = [["history", "entries", "corroborated"]]
   for name, history in scenario.histories {
-    length = corroborated_length(history, witnesses, corroborated, best)
+    length = corroborated_length(history, simulation, quorum, corroborated, best)
     history_rows.push([name, "{history.head.length}", "{length}"])
   }
 
@@ -59,19 +59,82 @@ pub fn render(scenario: Scenario, simulation: Simulation, quorum: Quorum) -> Tex
 // that shows the proof doesn't repeat that.
 fn corroborated_length(
   history: History,
-  witnesses: [Witness],
+  simulation: Simulation,
+  quorum: Quorum,
   corroborated: [Checkpoint],
   best: ForkProof?,
 ) -> Size {
+  proved require corroborated == simulation.witnesses.map(witness => witness.corroborated(quorum))
+  proved require best == best_proof(simulation.witnesses)
+
+  claim result <= history.head.length
+  claim result == 0 or simulation.endorsers(history.head.prefix(result)) >= quorum
   claim if best is some(found) { not found.forks_within(result) }
 
+  // Nothing that a witness has corroborated is left out, unless it may reach the fork.
+  claim every length: Size {
+    if result < length <= history.head.length
+        and (best is not some(found) or length <= found.agreed) {
+      every finding in corroborated { not history.head.prefix(length).is_prefix_of(finding) }
+    }
+  }
+
   var longest: Size = 0
-  for id, witness in witnesses {
+  for id, witness in simulation.witnesses {
+    invariant longest <= history.head.length
+    invariant longest == 0
+      or any finding in corroborated[..id] { history.head.prefix(longest).is_prefix_of(finding) }
+    invariant every length: Size {
+      if longest < length <= history.head.length {
+        every finding in corroborated[..id] {
+          not history.head.prefix(length).is_prefix_of(finding)
+        }
+      }
+    }
+
     in_common = ForkProof.between(history, witness.shown)?.agreed else history.head.length
     longest = max(longest, min(in_common, corroborated[id].length))
   }
 
-  if best is some(found) { min(longest, found.agreed) } else { longest }
+  length = if best is some(found) { min(longest, found.agreed) } else { longest }
+  prove every witness in simulation.witnesses {
+    if length > 0 and history.head.prefix(length).is_prefix_of(witness.corroborated(quorum)) {
+      simulation.endorsers(history.head.prefix(length)) >= quorum
+    }
+  } by {
+    corroborated_has_a_quorum(simulation, witness, quorum, history.head.prefix(length))
+  }
+
+  length
+}
+
+// What would mislead a reader most: rows that vouch for both sides of a fork, found or not.
+pub proof fn majority_rows_never_conflict(
+  simulation: Simulation,
+  quorum: Quorum,
+  a: History,
+  b: History,
+) {
+  require 2 * quorum > simulation.witnesses.size
+
+  spec corroborated = simulation.witnesses.map(witness => witness.corroborated(quorum))
+  spec best = best_proof(simulation.witnesses)
+  spec shared = min(
+    corroborated_length(a, simulation, quorum, corroborated, best),
+    corroborated_length(b, simulation, quorum, corroborated, best),
+  )
+
+  claim a.head.prefix(shared) == b.head.prefix(shared)
+
+  if shared > 0 {
+    majorities_never_back_both_sides(
+      simulation,
+      a.head.prefix(corroborated_length(a, simulation, quorum, corroborated, best)),
+      b.head.prefix(corroborated_length(b, simulation, quorum, corroborated, best)),
+    )
+  } else {
+    empty_prefix(a.head, b.head)
+  }
 }
 
 // Follows a run, and says whose position changes.

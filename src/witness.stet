@@ -113,7 +113,9 @@ pub fn Witness.endorsed(self) -> Checkpoint {
 // The longest prefix that the witness endorses, and has heard enough others endorse for a quorum.
 pub fn Witness.corroborated(self, quorum: Quorum) -> Checkpoint {
   claim @may_endorse(result)
-  claim result.length == 0 or @has_quorum_for(result, quorum)
+  claim every part: Checkpoint {
+    if part.length > 0 and part.is_prefix_of(result) { @has_quorum_for(part, quorum) }
+  }
 
   // Nothing longer has both the witness's endorsement and a quorum.
   claim every length: Size {
