@@ -4,6 +4,7 @@
 import cli
 import io
 import system
+import ./log { Checkpoint }
 import ./network { Conditions, Percent, Round }
 import ./report
 import ./scenario { Scenario }
@@ -47,6 +48,13 @@ fn run(options: Options) -> Bool {
       needed == chosen
     } else {
       2 * needed > reported.witnesses.size
+    }
+  }
+
+  // An honest log is never accused, whatever the options.
+  claim if succeeds and result {
+    any read_scenario returned parsed {
+      every whole: Checkpoint { not scenario.shows_only(parsed.events, whole) }
     }
   }
 

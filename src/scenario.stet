@@ -1,7 +1,7 @@
 // Reads the story of a run: who the witnesses are, what the log shows them, and who is away when.
 // README.md describes the format.
 import ./evidence { WitnessId }
-import ./log { History }
+import ./log { Checkpoint, History }
 import ./network { Round }
 
 pub type Action = show(History) | leave | come_back
@@ -9,6 +9,13 @@ pub data Event { round: Round, witness: WitnessId, action: Action }
 
 // The events are in order of round, and then in the order in which they were written.
 pub data Scenario { witnesses: List<Text>, histories: Map<Text, History>, events: List<Event> }
+
+// Whether all that the log shows in these events is part of one history.
+pub spec fn shows_only(events: [Event], whole: Checkpoint) -> Bool {
+  every event in events {
+    event.action is not :show(history) or history.head.is_prefix_of(whole)
+  }
+}
 
 pub type Problem = bad_line(line: Int, reason: Text) | no_witnesses
 

@@ -4,7 +4,7 @@ import random
 import ./evidence { WitnessId }
 import ./log { Checkpoint }
 import ./network { Conditions, Network, Round }
-import ./scenario { Event, Scenario }
+import ./scenario { Event, Scenario, shows_only }
 import ./tally { Quorum }
 import ./witness { Envelope, Witness, quorum_is_among }
 
@@ -21,6 +21,13 @@ pub type Simulation {
   claim every envelope in @network.posted { fits_its_sender(envelope, @witnesses) }
   claim every witness in @witnesses { counts_only_what_was_sent(witness, @network) }
 
+  // An honest log is never accused.
+  claim every method {
+    every whole: Checkpoint {
+      if (old self).is_calm(whole) { @is_calm(whole) }
+    }
+  }
+
 // A message speaks only of the history that its sender was shown.
 spec fn fits_its_sender(envelope: Envelope, witnesses: [Witness]) -> Bool {
   sender = witnesses.get(envelope.from) else return false
@@ -35,8 +42,23 @@ spec fn counts_only_what_was_sent(witness: Witness, network: Network) -> Bool {
   }
 }
 
+// Whether the log shows only parts of `whole`, and no witness or message says otherwise.
+pub spec fn Simulation.is_calm(self, whole: Checkpoint) -> Bool {
+  shows_only(@upcoming, whole)
+    and every witness in @witnesses {
+      witness.shown.head.is_prefix_of(whole) and witness.evidence.held.is_empty()
+    }
+    and every envelope in @network.posted {
+      envelope.message.digest() is not some(digest)
+        or (digest.fork is none and digest.seen.is_prefix_of(whole))
+    }
+}
+
 pub fn Simulation.new(scenario: Scenario, conditions: Conditions, seed: Int) -> Simulation {
   claim result.witnesses.size == scenario.witnesses.size
+  claim every whole: Checkpoint {
+    if shows_only(scenario.events, whole) { result.is_calm(whole) }
+  }
 
   Simulation {
     witnesses: List.filled_by(scenario.witnesses.size, id => Witness.new(id)),
