@@ -1,5 +1,4 @@
 // Runs generated scenarios, and judges them by a model that spells out every entry of each history.
-import ./log { Checkpoint }
 
 const witness_count = 5
 
@@ -52,15 +51,23 @@ fn earliest_fork(histories: [List<Name>]) -> Int? {
   histories.flat_map(a => histories.filter_map(b => first_difference(a, b))).min()
 }
 
-// A simulation, beside what the model expects of it.
+// A simulation, beside what the model expects of it as of the last round that was played.
 type Trial {
   forks: Forks,
+  weather: Weather,
+  timeline: List<(Int, Step)>,  // each step, with its round
   simulation: Simulation,
   last_round: Int,
-  is_present: List<Bool>,
-  ever_shown: List<List<Name>>,
-  kept: List<List<Name>>,  // the history that each witness sides with in the end
-  fork_held: List<Int?>,   // the earliest fork that each witness has ever held a proof of
+  is_present: List<Bool> = List.filled(witness_count, true),
+  ever_shown: List<List<Name>> = [],
+  // The history that each witness sides with.
+  kept: List<List<Name>> = List.filled(witness_count, []),
+  // The earliest fork that each witness has ever held a proof of.
+  fork_held: List<Int?> = List.filled(witness_count, none),
+  // For each round, the most that each witness was free to endorse, or none if it was absent.
+  endorsable: List<List<Int?>> = [],
+  // For each witness, the most of its own history that it has heard each other endorse.
+  heard: List<List<Int>> = List.filled(witness_count, List.filled(witness_count, 0)),
 }
 
 fn Trial.new(story: Story, weather: Weather, everyone_returns: Bool) -> Trial {
@@ -79,26 +86,16 @@ fn Trial.new(story: Story, weather: Weather, everyone_returns: Bool) -> Trial {
   })
 
   closing = List.filled_by(witness_count, who => Step { wait: 1, who, deed: :come_back })
-  var round = 1, is_present = List.filled(witness_count, true)
-  var ever_shown = List<List<Name>>(), kept = List.filled(witness_count, List<Name>())
+  var round = 1, timeline = List<(Int, Step)>()
   for step in opening + story.steps + if everyone_returns { closing } else { [] } {
     round += step.wait
     text.add("\nat {round} {step.deed.words()} w{step.who}")
-    if step.deed is :leave | :come_back { is_present[step.who] = step.deed is :come_back }
-    if step.deed.shown() is some((name, length)) and is_present[step.who] {
-      entries = forks.entries(name, length)
-      if entries.size > kept[step.who].size and first_difference(entries, kept[step.who]) is none {
-        kept[step.who] = entries
-      }
-
-      ever_shown.push(entries)
-    }
+    timeline.push((round, step))
   }
 
   conditions = Conditions { loss: weather.loss, max_delay: weather.max_delay }
   simulation = Simulation.new(scenario.parse(text), conditions, weather.seed)
-  fork_held = List.filled<Int?>(witness_count, none)
-  Trial { forks, simulation, last_round: round, is_present, ever_shown, kept, fork_held }
+  Trial { forks, weather, timeline, simulation, last_round: round }
 }
 
 fn Deed.shown(self) -> (Name, Int)? {
@@ -114,8 +111,65 @@ fn Deed.words(self) -> Text {
   if self is :leave { "leave" } else { "return" }
 }
 
+fn Trial.take_step(edit self, step: Step) {
+  if step.deed is :leave | :come_back { @is_present[step.who] = step.deed is :come_back }
+  if step.deed.shown() is some((name, length)) and @is_present[step.who] {
+    entries = @forks.entries(name, length)
+    if entries.size > @kept[step.who].size and first_difference(entries, @kept[step.who]) is none {
+      @kept[step.who] = entries
+    }
+
+    @ever_shown.push(entries)
+  }
+}
+
+// Checks that a message's sender could have written it, and notes what its recipient hears.
+fn Trial.overhear(edit self, envelope: Envelope) {
+  (from, to) = (envelope.from, envelope.to)
+  endorsed = match envelope.message {
+    :gossip(digest) | :reply(digest) => @forks.entries_of(digest.endorsed)
+    :ask(_) | :answer(_) => []
+  }
+
+  expect @kept[from].first_items(endorsed.size) == endorsed
+  expect @endorsable.last_items(@weather.max_delay)
+    .any(limits => { limits[from] is some(limit) and endorsed.size <= limit })
+
+  if @is_present[to] and @kept[to].first_items(endorsed.size) == endorsed {
+    @heard[to][from] = max(@heard[to][from], endorsed.size)
+  }
+}
+
+fn Trial.endorsed(self, id: WitnessId) -> List<Name> {
+  agreed = @simulation.witnesses[id].evidence.held.map(held => held.fork.agreed).min()
+  @kept[id].first_items(agreed else 12)
+}
+
+fn Trial.corroborated(self, id: WitnessId, quorum: Int) -> List<Name> {
+  var entries = @endorsed(id)
+  while not entries.is_empty() {
+    others =
+      @heard[id].count(length => length >= entries.size) - Int(@heard[id][id] >= entries.size)
+    if 1 + others >= quorum { break }
+    _ = entries.pop()
+  }
+
+  entries
+}
+
 // Plays a round, and checks the rules that hold at every moment.
 fn Trial.play_round(edit self) {
+  round = @simulation.round + 1
+  for (at, step) in copy @timeline {
+    if at == round { @take_step(step) }
+  }
+
+  var wiretap = copy @simulation.network
+  for envelope in wiretap.arrivals(round) { @overhear(envelope) }
+  @endorsable.push(List.filled_by(witness_count, id => {
+    if @is_present[id] { min(@kept[id].size, (@fork_held[id] else 13) - 1) } else { none }
+  }))
+
   @simulation.play_round()
   is_honest = earliest_fork(@ever_shown) is none
   for id, witness in @simulation.witnesses {
@@ -128,16 +182,23 @@ fn Trial.play_round(edit self) {
     }
 
     if @fork_held[id] is some(fork) { expect witness.endorsed().length < fork }
+    expect @forks.entries_of(witness.endorsed()) == @endorsed(id)
     for quorum in 1..=witness_count {
       corroborated = @forks.entries_of(witness.corroborated(quorum))
       expect @kept.count(kept => kept.first_items(corroborated.size) == corroborated) >= quorum
+      expect corroborated == @corroborated(id, quorum)
     }
   }
 }
 
+fn Trial.play_events(edit self) {
+  while @simulation.round < @last_round { @play_round() }
+}
+
 // Plays until `is_done` holds, and checks that it goes on holding.
 fn Trial.settle(edit self, is_done: fn(Trial) -> Bool) {
-  while @simulation.round < @last_round or not is_done(self) {
+  @play_events()
+  while not is_done(self) {
     expect @simulation.round < 5000
     @play_round()
   }
@@ -174,6 +235,7 @@ test "a fork among those who stay is proved to all of them, whoever has left" (
   weather: Weather,
 ) {
   var trial = Trial(story, weather, everyone_returns: false)
+  trial.play_events()
   staying = trial.simulation.witnesses.map(witness => witness.id).filter(id => trial.is_present[id])
   fork = earliest_fork(staying.map(id => trial.kept[id]))
   trial.settle(now => staying.all(id => {
@@ -198,6 +260,6 @@ test "an honest log is never accused, however far behind its witnesses are" (
   forks = Forks { second: 1, third: 1, fourth: 1 }
   story = Story { forks, first_shown: [:main; witness_count], steps }
   var trial = Trial(story, weather, everyone_returns: true)
-  expect earliest_fork(trial.ever_shown) is none
   trial.settle(now => now.is_resolved())
+  expect earliest_fork(trial.ever_shown) is none
 }
