@@ -1,4 +1,6 @@
 // Runs generated scenarios, and judges them by a model that spells out every entry of each history.
+import ./fork { ForkProof }
+import ./report
 
 const witness_count = 5
 
@@ -56,6 +58,7 @@ type Trial {
   forks: Forks,
   weather: Weather,
   timeline: List<(Int, Step)>,  // each step, with its round
+  script: Scenario,
   simulation: Simulation,
   last_round: Int,
   is_present: List<Bool> = List.filled(witness_count, true),
@@ -94,8 +97,9 @@ fn Trial.new(story: Story, weather: Weather, everyone_returns: Bool) -> Trial {
   }
 
   conditions = Conditions { loss: weather.loss, max_delay: weather.max_delay }
-  simulation = Simulation.new(scenario.parse(text), conditions, weather.seed)
-  Trial { forks, weather, timeline, simulation, last_round: round }
+  script = scenario.parse(text)
+  simulation = Simulation.new(script, conditions, weather.seed)
+  Trial { forks, weather, timeline, script, simulation, last_round: round }
 }
 
 fn Deed.shown(self) -> (Name, Int)? {
@@ -262,4 +266,81 @@ test "an honest log is never accused, however far behind its witnesses are" (
   var trial = Trial(story, weather, everyone_returns: true)
   trial.settle(now => now.is_resolved())
   expect earliest_fork(trial.ever_shown) is none
+}
+
+fn label(entries: [Name]) -> Text {
+  if entries.last() is some(author) { "{author.name}@{entries.size}" } else { "nothing" }
+}
+
+// The shortest proof, and of those the narrowest.
+fn best_of(proofs: [ForkProof]) -> ForkProof? {
+  shortest = try proofs.map(found => found.left.length).min()
+  proofs.filter(found => found.left.length == shortest).max_by(found => found.agreed)
+}
+
+fn range_of(found: ForkProof) -> Text {
+  (first, last) = (found.agreed + 1, found.left.length)
+  if first == last { "entry {last}" } else { "entries {first} to {last}" }
+}
+
+fn Trial.proofs(self, id: WitnessId) -> List<ForkProof> {
+  @simulation.witnesses[id].evidence.held.map(held => held.fork)
+}
+
+fn Trial.best_proof(self) -> ForkProof? {
+  best_of(@simulation.witnesses.flat_map(witness => @proofs(witness.id)))
+}
+
+// The report's opening words, for each proof that's as good as the best.
+fn Trial.verdicts(self) -> List<Text> {
+  best = @best_proof() else return ["No witness found a fork.\n"]
+  place = if best.agreed + 1 == best.left.length { "at" } else { "somewhere in" }
+  proofs = @simulation.witnesses.flat_map(witness => @proofs(witness.id))
+  proofs.filter(found => range_of(found) == range_of(best)).map(found => {
+    sides = ["{found.left}", "{found.right}"].sorted()
+    "FORK {place} {range_of(best)}.\nThe log showed both {sides[0]} and {sides[1]}, "
+  })
+}
+
+fn Trial.history_row(self, name: Name, quorum: Int) -> Text {
+  findings = List.filled_by(witness_count, id => @corroborated(id, quorum))
+  var entries = @forks.entries(name, @best_proof()?.agreed else 12)
+  while not findings.any(finding => finding.first_items(entries.size) == entries) {
+    _ = entries.pop()
+  }
+
+  "{name.name} 12 {entries.size}"
+}
+
+fn Trial.witness_row(self, id: WitnessId, quorum: Int) -> Text {
+  name = if @is_present[id] { "w{id}" } else { "w{id} (absent)" }
+  labels = [@kept[id], @endorsed(id), @corroborated(id, quorum)].map(entries => label(entries))
+  proofs = @proofs(id)
+  best = best_of(proofs).map(found => range_of(found)) else "none"
+  others = if proofs.size > 1 { ", and {proofs.size - 1} more unfinished" } else { "" }
+  "{name} {labels.join(" ")} {best}{others}"
+}
+
+// A table's rows, without its heading or padding.
+fn rows_of(section: Str) -> List<Text> {
+  section.lines()[1..].map(line => line.words().list().join(" "))
+}
+
+type Needed = Int where 1 <= it <= witness_count
+
+test "the report says what the model does, whenever the run is stopped" (
+  story: Story,
+  weather: Weather,
+  quorum: Needed,
+) {
+  var trial = Trial(story, weather, everyone_returns: false)
+  for _ in 0..trial.last_round + 20 {
+    trial.play_round()
+    text = report.render(trial.script, trial.simulation, quorum)
+    sections = text.split_text("\n\n")
+    expect trial.verdicts().any(verdict => text.starts_with(verdict))
+    expect rows_of(sections[1]) == Name.all.map(name => trial.history_row(name, quorum))
+    expect rows_of(sections[2])
+      == List.filled_by(witness_count, id => trial.witness_row(id, quorum))
+  }
 }
