@@ -176,6 +176,18 @@ test "a lone witness catches a log that changes its story" with scenarios {
   })
 }
 
+test "any two witnesses find their fork, when all the others have left" with scenarios {
+  others = List.filled_by(20, id => "w{id}")
+  between = each(0, 5, 10, 20)
+  names = ["ann"] + others[..between] + ["bob"] + others[between..]
+  story = "witnesses {names.join(" ")}\n{two_histories}leave {others.join(" ")}\n"
+    + "show main to ann\nshow evil to bob"
+  with_tool(() => {
+    report = run_command("-", input: story).stdout
+    expect report.count(" main@69   nothing       entry 70\n") == 2
+  })
+}
+
 test "a trace follows the bisection, and doesn't change the run" with scenarios {
   story = "witnesses ann bob\nhistory main 4\nhistory evil 4 forks main at 3\n"
     + "show main to ann\nshow evil to bob\nat 20 leave bob"

@@ -79,7 +79,10 @@ spec fn Witness.may_send(self, digest: Digest) -> Bool {
     none => @evidence.held.is_empty()
   }
 
-  @may_endorse(digest.endorsed) and digest.seen.is_prefix_of(@shown.head) and has_best_proof
+  @may_endorse(digest.endorsed)
+    and digest.endorsed.is_prefix_of(digest.seen)
+    and digest.seen.is_prefix_of(@shown.head)
+    and has_best_proof
 }
 
 // A witness writes only in its own name.

@@ -158,6 +158,14 @@ test "answers are passed on, so a bisection can finish after its source has left
   expect witnesses[2].endorsed() == honest().checkpoint(36)
 }
 
+test "a question goes to the proof's source as well as to the partner, and once to each" {
+  var witnesses = witnesses_shown([honest(), forked_at(37), honest()])
+  for envelope in witnesses[1].tick(0) { _ = witnesses[0].receive(1, envelope.message) }
+  partner = each(1, 2)
+  questions = witnesses[0].tick(partner).filter(envelope => envelope.message is :ask(_))
+  expect questions.map(envelope => envelope.to).sorted() == if partner == 1 { [1] } else { [1, 2] }
+}
+
 test "if nobody can answer, a witness endorses only what it had narrowed" {
   var witnesses = witnesses_shown([honest(), forked_at(70), honest()])
   for _ in 0..2 { take_turn(edit witnesses, 0, 1) }
