@@ -51,6 +51,13 @@ fn run(options: Options) -> Bool {
     }
   }
 
+  // The exit code agrees with the report, even if those who hold a proof are all absent.
+  claim if succeeds {
+    any report.render(_, reported, _) returned _ {
+      result == any witness in reported.witnesses { not witness.evidence.held.is_empty() }
+    }
+  }
+
   // An honest log is never accused, whatever the options.
   claim if succeeds and result {
     any read_scenario returned parsed {

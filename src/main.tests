@@ -188,6 +188,39 @@ test "any two witnesses find their fork, when all the others have left" with sce
   })
 }
 
+test "a fork is reported even if its only witness has left" with scenarios {
+  story = "witnesses ann bob\n{two_histories}show main to ann\nshow evil to ann\nleave ann"
+  with_tool(() => {
+    result = run_command("-", input: story)
+    expect result.exit_code == 1 and result.stdout.starts_with("FORK at entry 70.\n")
+    expect result.stdout.contains("bob           nothing   nothing   nothing       none\n")
+  })
+}
+
+test "a run outlasts its last event, unless --rounds stops it first" with scenarios {
+  story = "witnesses ann bob\n{two_histories}show main to ann\nat 2000 show evil to ann"
+  with_tool(() => {
+    result = run_command("-", input: story)
+    expect result.exit_code == 1 and result.stdout.contains("\n3,004 rounds, ")
+    expect run_command("- --rounds 2000", input: story).exit_code == 1
+    expect run_command("- --rounds 1999", input: story).exit_code == 0
+  })
+}
+
+test "the options have the defaults that README.md gives" with scenarios {
+  with_tool(() => {
+    expect run_command("two-faced")
+      == run_command("two-faced --loss 20 --delay 2 --quorum 3 --rounds 1090 --seed 1")
+  })
+}
+
+test "each message that arrives for an absent witness is counted as missed" with scenarios {
+  with_tool(() => {
+    result = run_command("- --loss 0 --delay 1 --rounds 10", input: "witnesses ann bob\nleave bob")
+    expect result.stdout.ends_with("10 messages sent, 0 lost, 9 missed by absent witnesses.\n")
+  })
+}
+
 test "a trace follows the bisection, and doesn't change the run" with scenarios {
   story = "witnesses ann bob\nhistory main 4\nhistory evil 4 forks main at 3\n"
     + "show main to ann\nshow evil to bob\nat 20 leave bob"
