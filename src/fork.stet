@@ -22,7 +22,6 @@ pub fn ForkProof.of(left: Checkpoint, right: Checkpoint) -> ForkProof? {
   claim if result is some(found) { found.left == left and found.right == right }
 
   if left.length != right.length or left == right { return none }
-  proof log.empty_prefix(left, right)
   proof log.whole_prefix(right)
   ForkProof { left, right, agreed: 0 }
 }

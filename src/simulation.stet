@@ -123,6 +123,7 @@ pub spec fn Simulation.endorsers(self, checkpoint: Checkpoint) -> Int {
   @witnesses.count(witness => @has_endorsed(witness, checkpoint))
 }
 
+// A quorum in a witness's tally is a real one.
 pub proof fn corroborated_has_a_quorum(
   simulation: Simulation,
   witness: Witness,
@@ -139,12 +140,11 @@ pub proof fn corroborated_has_a_quorum(
     if witness.heard_from(other) >= checkpoint.length { ids.has(other) }
   } by {
     prove simulation.network.has_endorsement(other, checkpoint)
-    prove other < simulation.witnesses.size
     prove endorsers.has(simulation.witnesses[other])
   }
 
+  // The witness counts itself too.
   prove endorsers.has(witness)
-  prove ids.has(witness.id)
   quorum_is_among(witness, checkpoint, quorum, ids)
 }
 

@@ -68,10 +68,6 @@ pub proof fn backers_are_among(tally: Tally, length: Size, ids: [WitnessId]) {
 proof fn counts_around(sorted: [Size], at: Int, bar: Size) {
   require 0 <= at < sorted.size, sorted.is_sorted()
   claim (sorted.count(length => length >= bar) >= sorted.size - at) == (sorted[at] >= bar)
-
-  if sorted[at] >= bar {
-    prove sorted[at..].count(length => length >= bar) == sorted.size - at
-  }
 }
 
 test "a witness counts once, for the most that it has endorsed" {
