@@ -17,7 +17,8 @@
 2. Every proof shows two different checkpoints for the same length.
 3. A witness that has been given a proof never again endorses anything at or beyond its fork.
 4. When a proof names one entry, that is the first entry where its two histories differ.
-5. Nothing is called corroborated unless a quorum of different witnesses endorsed it.
+5. Nothing is called corroborated, in a witness's row or a history's, unless a quorum of different
+   witnesses has endorsed it by then. With the default quorum, two sides of a fork never both are.
 6. If witnesses who were shown different histories stay and can sometimes reach each other, everyone
    who stays ends up with a proof.
 
@@ -27,12 +28,13 @@
 - A witness that's shown less than before keeps what it had. One that's shown a contradicting
   history keeps the first, and holds a proof of the fork.
 - An endorsement that has been heard goes on counting after its witness leaves or endorses less. A
-  witness only counts those that it hears first-hand.
+  witness only counts those that it hears first-hand, and that are no longer than its own history.
 - A history's row has the most of it that any witness found a quorum for, but stops before the fork
   that the report shows. So two histories are both corroborated as far as they're the same, even if
   nobody was shown one of them.
-- The report shows the shortest proof that anyone holds. "And 1 more unfinished" in a witness's row
-  is a wide proof whose fork may be earlier, and which holds that witness's endorsement back.
+- The report shows the shortest proof that anyone holds, and of those the narrowest. Someone may have
+  reached a narrower range in a longer proof. "And 1 more unfinished" in a witness's row is a wide
+  proof whose fork may be earlier, and which holds that witness's endorsement back.
 - With a quorum of half or less, witnesses who haven't met can each corroborate a different side of
   a fork.
 - The events of one round happen in the order written, before its messages arrive. Events after

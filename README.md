@@ -67,20 +67,48 @@ separately: 100 witnesses who each saw their own take 4 to 7 seconds.
 These hold for one witness, whatever messages it gets, and in whatever order.
 - Every proof has two different checkpoints of the same length, which can't both come from one
   history. If it names one entry, that's the first where its two histories differ.
-- A checkpoint that's only behind or ahead of a witness's own never gives it a proof. A witness with
-  no proof endorses all that it has accepted from the log.
+- A checkpoint that's only behind or ahead of a witness's own never gives it a proof.
 - Once a witness has received a proof, or gossip that differs from its own checkpoint of that
   length, it never again endorses or counts as corroborated anything at or beyond that fork, even if
-  the proof is still wide or is later dropped for another.
-- A witness counts a prefix as corroborated only if a quorum of different witnesses endorsed it.
-- The length that the report works out for a history stops before the fork that the report shows.
+  the proof is still wide or is later dropped for another. The same goes for a log that contradicts
+  what it showed that witness, and there the witness loses nothing before the first differing entry.
+- A witness endorses all that it has accepted from the log, as far as that's known to come before
+  every fork that it holds a proof of. It counts as corroborated just as much of that as it has
+  heard a quorum of different witnesses endorse. An endorsement counts only if it's of entries that
+  the witness has when it arrives, and a later message never takes it back.
+- A witness writes only in its own name. On its turn it sends its partner all that it endorses, and
+  it replies to gossip and answers questions about its own history. The proof that it passes on is
+  the best that it holds: the shortest, and of those the narrowest.
+
+These hold for a whole run, whatever the scenario, the losses and the delays, and whenever it stops.
+- If all that the log shows is part of one history, no witness ever holds a proof, and no fork is
+  reported.
+- Whatever a witness counts as corroborated, and the length that's worked out for each history's
+  row, has been endorsed by a quorum of different witnesses. Each of them has sent that endorsement
+  by then, or endorses it still.
+- A history's row has the most of it that any witness has corroborated, but stops where the reported
+  proof's two sides are no longer known to agree.
+- The default quorum is more than half of the witnesses. With such a quorum, two rows never vouch
+  for different sides of a fork, even one that nobody has found.
+- The proof that's picked for the report is one that a witness holds, and nobody holds a better one.
+  A run counts as having found a fork just when some witness holds a proof, present or not.
+
+The proofs start from the scenario once it has been read, and stop at the values that the report
+prints and the exit code comes from. They don't say that a run ends, or that it never panics. They
+take as given that witnesses are honest, and that checkpoints are equal just when their entries are.
 
 ## What's only tested
 - That forks are found. In generated scenarios with loss, delay and absences, everyone who stays gets
   a proof of any fork among them. If all come back, each has the earliest fork's exact entry, and is
-  corroborated as far as it can be. An honest log is never accused.
-- That a log which contradicts what it showed one witness is caught at the right entry.
-- That checkpoints are equal just when their entries are. The proofs take this model as given.
-- The network, reading scenarios, and the rest of the report.
+  corroborated as far as it can be. These have five witnesses and four histories of 12 entries, and
+  larger cases are tested by example.
+- That events happen in their round, and that an absent witness neither sends nor hears anything.
+- That the report prints the right values in the right places. Its verdict and both tables are
+  compared with a plain model after every round of a generated scenario.
+- That checkpoints are equal just when their entries are.
+- The network's losses and delays, reading scenarios, the other options, `--trace`, the counts of
+  messages, and the numbers of the exit codes.
 
-That an answer is to the question that was asked is checked each time it's used.
+## What's checked as it runs
+- That an answer is to the question that was asked, each time that a bisection uses one.
+- That no checkpoint is made for more entries than its history has.
