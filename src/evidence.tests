@@ -53,6 +53,17 @@ test "of two proofs of one length, the narrower is the best, whichever came firs
   expect evidence.held.size == 2 and evidence.best() == narrow
 }
 
+test "a wide proof doesn't displace an exact one of its own length, whichever came first" {
+  wide = wide_proof(honest(), forked_at(20))
+  var evidence = Evidence.new()
+  for found in each([wide, exact_proof(100)], [exact_proof(100), wide]) {
+    evidence.hold(found, 1, honest())
+  }
+
+  expect evidence.best() == exact_proof(100)
+  expect evidence.safe_length(100) == 0
+}
+
 test "a proof is held once, whichever way round it comes" {
   var evidence = Evidence.new()
   evidence.hold(wide_proof(honest(), forked_at(70)), 1, honest())

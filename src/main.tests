@@ -152,6 +152,17 @@ test "a proof that can't be narrowed still holds a witness back after an exact o
   })
 }
 
+test "an exact proof finishes the bisection of the same two checkpoints" with scenarios {
+  // cat leaves before it can answer, and then the log itself shows ann the fork.
+  story = "witnesses ann bob cat\nhistory main 100\nhistory evil 100 forks main at 100\n"
+    + "show main to ann bob\nshow evil to cat\nat 3 leave cat\nat 10 show evil to ann"
+  with_tool(() => {
+    report = run_command("- --loss 0 --delay 1", input: story).stdout
+    expect report.starts_with("FORK at entry 100.\n")
+    expect report.count("main@100  main@99   main@99       entry 100\n") == 2
+  })
+}
+
 test "witnesses who are shown nothing endorse nothing" with scenarios {
   with_tool(() => {
     result = run_command("-", input: "witnesses ann bob")
