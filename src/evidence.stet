@@ -53,6 +53,10 @@ pub spec fn Evidence.has_none_better_than(self, found: ForkProof) -> Bool {
   every each in @held { found.is_as_good_as(each.fork) }
 }
 
+pub spec fn Evidence.has_one_as_good_as(self, found: ForkProof) -> Bool {
+  any each in @held { each.fork.is_as_good_as(found) }
+}
+
 // The proof that's worth passing on: the shortest, and of those the narrowest.
 pub fn Evidence.best(self) -> ForkProof? {
   claim (result is none) == @held.is_empty()
@@ -85,6 +89,12 @@ pub fn Evidence.hold(edit self, found: ForkProof, source: WitnessId, own: Histor
     if (old self).clears(length) and length <= found.agreed { @clears(length) }
   }
 
+  // No progress is thrown away, whether it's this proof's or an earlier one's.
+  claim @has_one_as_good_as(found)
+  claim every other: ForkProof {
+    if (old self).has_one_as_good_as(other) { @has_one_as_good_as(other) }
+  }
+
   narrowed = found.narrowed(question => @answer(question, own))
   if @held.any(each => each.fork.supersedes(narrowed)) { return }
   @held.retain(each => not narrowed.supersedes(each.fork))
@@ -96,6 +106,10 @@ pub fn Evidence.review(edit self, own: History) {
   claim every length: Size { @forks_within(length) == (old self).forks_within(length) }
   claim every length: Size {
     if (old self).clears(length) { @clears(length) }
+  }
+
+  claim every other: ForkProof {
+    if (old self).has_one_as_good_as(other) { @has_one_as_good_as(other) }
   }
 
   before = replace(edit @held, [])

@@ -50,6 +50,13 @@ pub type Witness {
     }
   }
 
+  // Its best proof never gets worse.
+  claim every method {
+    every found: ForkProof {
+      if (old self).evidence.has_one_as_good_as(found) { @evidence.has_one_as_good_as(found) }
+    }
+  }
+
 pub fn Witness.new(id: WitnessId) -> Witness {
   claim result.id == id and result.shown.head.length == 0 and result.evidence.held.is_empty()
   claim every other: WitnessId { result.tally.length_of(other) == 0 }
@@ -218,9 +225,9 @@ pub fn Witness.receive(edit self, from: WitnessId, message: Message) -> Envelope
     result?.message is some(:answer(answer)) and answer.question == question
   }
 
-  // A proof that arrives is binding from then on.
+  // A proof that arrives is binding from then on, and the witness's best is at least as good.
   claim if message.digest() is some(digest) and digest.fork is some(given) {
-    every length: Size {
+    @evidence.has_one_as_good_as(given) and every length: Size {
       if given.forks_within(length) { @evidence.forks_within(length) }
     }
   }
