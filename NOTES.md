@@ -6,8 +6,8 @@
   the witness endorses only as far as the two are known to agree. If everyone who could answer has
   left for good, it stays that way.
 - **Does each of several forks need its own proof?** We take it that the earliest is enough, since
-  nothing is endorsed beyond it. A proof is dropped once another is known to show a fork that's no
-  later.
+  nothing is endorsed beyond it. A proof is dropped once another, which is shorter or at least as
+  narrow, is known to show a fork that's no later.
 - **What does "corroborated" mean?** We take it to mean that a witness has heard a quorum of
   witnesses, itself included, endorse that prefix. The quorum is a majority unless the user says.
 - **Can a witness lie?** We take it that only the log does. Witnesses are honest, but may be absent.

@@ -48,9 +48,12 @@ pub fn ForkProof.supersedes(self, other: ForkProof) -> Bool {
     }
   }
 
+  claim if result { @is_as_good_as(other) }
+
   is_same_pair = (@left == other.left and @right == other.right)
     or (@left == other.right and @right == other.left)
-  @length() <= other.agreed + 1 or (is_same_pair and @agreed >= other.agreed)
+  is_no_later = is_same_pair or @length() <= other.agreed + 1
+  is_no_later and @rank() <= other.rank()
 }
 
 // What the next step of bisection needs to know about the left side, and about the right.
