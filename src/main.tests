@@ -163,6 +163,18 @@ test "an exact proof finishes the bisection of the same two checkpoints" with sc
   })
 }
 
+test "a witness that was shown both histories finishes their bisection for everyone"
+    with scenarios {
+  // cat leaves before it can answer, but the log shows ann all that cat had.
+  story = "witnesses ann bob cat\n{two_histories}"
+    + "show main to ann bob\nshow evil to cat\nat 3 leave cat\nat 10 show evil to ann"
+  with_tool(() => {
+    report = run_command("- --loss 0 --delay 1", input: story).stdout
+    expect report.contains("main         100            69\nevil         100            69\n")
+    expect report.count("main@100  main@69   main@69       entry 70\n") == 2
+  })
+}
+
 test "witnesses who are shown nothing endorse nothing" with scenarios {
   with_tool(() => {
     result = run_command("-", input: "witnesses ann bob")
