@@ -62,7 +62,8 @@ type Trial {
   simulation: Simulation,
   last_round: Int,
   is_present: List<Bool> = List.filled(witness_count, true),
-  ever_shown: List<List<Name>> = [],
+  // Every history that the log has shown each witness.
+  shown_to: List<List<List<Name>>> = List.filled(witness_count, []),
   // The history that each witness sides with.
   kept: List<List<Name>> = List.filled(witness_count, []),
   // The earliest fork that each witness has ever held a proof of.
@@ -123,8 +124,14 @@ fn Trial.take_step(edit self, step: Step) {
       @kept[step.who] = entries
     }
 
-    @ever_shown.push(entries)
+    @shown_to[step.who].push(entries)
   }
+}
+
+fn Trial.ever_shown(self) -> List<List<Name>> { @shown_to.flat_map(histories => histories) }
+
+fn Trial.present(self) -> List<WitnessId> {
+  @simulation.witnesses.map(witness => witness.id).filter(id => @is_present[id])
 }
 
 // Checks that a message's sender could have written it, and notes what its recipient hears.
@@ -175,7 +182,7 @@ fn Trial.play_round(edit self) {
   }))
 
   @simulation.play_round()
-  is_honest = earliest_fork(@ever_shown) is none
+  is_honest = earliest_fork(@ever_shown()) is none
   for id, witness in @simulation.witnesses {
     if is_honest { expect witness.evidence.held.is_empty() }
     for held in witness.evidence.held {
@@ -199,20 +206,20 @@ fn Trial.play_events(edit self) {
   while @simulation.round < @last_round { @play_round() }
 }
 
-// Plays until `is_done` holds, and checks that it goes on holding.
+// Plays until `is_done` has held for ten rounds running, which is longer than any message takes.
 fn Trial.settle(edit self, is_done: fn(Trial) -> Bool) {
   @play_events()
-  while not is_done(self) {
+  var streak = 0
+  while streak < 10 {
     expect @simulation.round < 5000
     @play_round()
+    streak = if is_done(self) { streak + 1 } else { 0 }
   }
-
-  for _ in 0..10 { @play_round() }
 }
 
 // Whether each witness has found the log's earliest fork, and been corroborated up to it.
 fn Trial.is_resolved(self) -> Bool {
-  fork = earliest_fork(@ever_shown)
+  fork = earliest_fork(@ever_shown())
   endorsed = @kept.map(kept => min(kept.size, (fork else 13) - 1))
   ranked = endorsed.sorted().reversed()
   @simulation.witnesses.all(witness => {
@@ -240,11 +247,38 @@ test "a fork among those who stay is proved to all of them, whoever has left" (
 ) {
   var trial = Trial(story, weather, everyone_returns: false)
   trial.play_events()
-  staying = trial.simulation.witnesses.map(witness => witness.id).filter(id => trial.is_present[id])
+  staying = trial.present()
   fork = earliest_fork(staying.map(id => trial.kept[id]))
   trial.settle(now => staying.all(id => {
     fork is not some(entry)
       or (now.simulation.witnesses[id].evidence.best() is some(best) and best.length() <= entry)
+  }))
+}
+
+// Whether the log has shown this checkpoint's entries to a witness who is present.
+fn Trial.is_at_hand(self, checkpoint: Checkpoint) -> Bool {
+  entries = @forks.entries_of(checkpoint)
+  @present().any(id => @shown_to[id].any(history => history.first_items(entries.size) == entries))
+}
+
+// One witness leaves within the first few rounds, while its first bisections are under way.
+data Departure { wait: Wait, who: Who }
+
+fn Trial.after(departure: Departure, story: Story, weather: Weather) -> Trial {
+  leaving = Step { wait: departure.wait, who: departure.who, deed: :leave }
+  steps = [leaving] + story.steps.first_items(15)
+  Trial(Story { ..story, steps }, weather, everyone_returns: false)
+}
+
+test "a bisection stays unfinished only if nobody who stays was shown one of its sides" (
+  departure: Departure,
+  story: Story,
+  weather: Weather,
+) {
+  var trial = Trial.after(departure, story, weather)
+  trial.settle(now => now.present().flat_map(id => now.proofs(id)).all(found => {
+    found.agreed + 1 == found.left.length
+      or not (now.is_at_hand(found.left) and now.is_at_hand(found.right))
   }))
 }
 
@@ -265,7 +299,7 @@ test "an honest log is never accused, however far behind its witnesses are" (
   story = Story { forks, first_shown: [:main; witness_count], steps }
   var trial = Trial(story, weather, everyone_returns: true)
   trial.settle(now => now.is_resolved())
-  expect earliest_fork(trial.ever_shown) is none
+  expect earliest_fork(trial.ever_shown()) is none
 }
 
 fn label(entries: [Name]) -> Text {
