@@ -26,7 +26,7 @@
 - An absent witness sends nothing, and misses both messages and whatever the log shows it then. It
   remembers what it knew, and the report includes that.
 - A witness that's shown less than before keeps what it had. One that's shown a contradicting
-  history keeps the first, and holds a proof of the fork.
+  history endorses only the first, and holds a proof of the fork. It answers questions about both.
 - An endorsement that has been heard goes on counting after its witness leaves or endorses less. A
   witness only counts those that it hears first-hand, and that are no longer than its own history.
 - A history's row has the most of it that any witness found a quorum for, but stops before the fork

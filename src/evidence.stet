@@ -15,6 +15,9 @@ pub type Evidence {
   // These are kept after they're used. They narrow a stale copy of a proof at once, and they let
   // others finish the same bisection after the witness who gave them has left.
   answers: Map<Question, Answer> = Map(),
+  // Histories that the log showed the witness, and that contradict its own. It may be the only one
+  // left who can answer about them.
+  rivals: List<History> = [],
 }
   claim every question, answer in @answers { answer.question == question }
 
@@ -69,7 +72,17 @@ pub fn Evidence.answer(self, question: Question, own: History) -> Answer? {
   claim if result is some(found) { found.question == question }
   claim if own.answer(question) is not none { result is not none }
 
-  own.answer(question) else @answers.get(question)
+  own.answer(question)
+    else @answers.get(question)
+    else @rivals.first_where(rival => rival.has(question.whole))?.answer(question)
+}
+
+pub fn Evidence.keep_rival(edit self, history: History) {
+  claim @held == old @held
+
+  if @rivals.any(rival => rival.has(history.head)) { return }
+  @rivals.retain(rival => not history.has(rival.head))
+  @rivals.push(history)
 }
 
 pub fn Evidence.learn(edit self, answer: Answer) {

@@ -158,6 +158,7 @@ pub fn Witness.see(edit self, history: History) {
   }
 
   if ForkProof.between(@shown, history) is some(found) {
+    @evidence.keep_rival(history)
     @evidence.hold(found, @id, @shown)
   } else if history.head.length > @shown.head.length {
     @shown = history

@@ -79,6 +79,23 @@ test "a witness catches a log that rewrites what it showed, but not one that sho
   expect witness.endorsed() == honest().checkpoint(36)
 }
 
+test "a witness answers about every history that it was shown, in whatever order" {
+  shown: List<History> = [
+    honest(),
+    forked_at(37).shortened(50),
+    forked_at(37),
+    forked_at(20),
+    forked_at(70),
+  ]
+  var witness = Witness.new(0)
+  for history in each(shown, shown.reversed()) { witness.see(history) }
+  for history in shown {
+    question = Question { whole: history.head, length: 40 }
+    expect witness.receive(1, :ask(question))?.message is some(:answer(answer))
+      and answer.prefix == history.checkpoint(40)
+  }
+}
+
 test "a prefix is corroborated as far as a quorum endorses it" {
   var witnesses = witnesses_shown([honest(), honest().shortened(80), honest().shortened(30)])
   expect witnesses[0].corroborated(2).length == 0
