@@ -152,6 +152,19 @@ test "a proof that can't be narrowed still holds a witness back after an exact o
   })
 }
 
+// One witness hears from eve before she leaves, just as they all catch the later fork.
+const two_forks = "witnesses ann bob cat dan eve\n{two_histories}"
+  + "history early 100 forks main at 20\nshow main to ann bob cat dan\nshow early to eve\n"
+  + "at 2 leave eve\nat 2 show evil to ann bob cat dan\n"
+
+test "the exact proof of a later fork doesn't keep a wide one from spreading" with scenarios {
+  with_tool(() => {
+    report = run_command("- --loss 0 --delay 1", input: two_forks).stdout
+    expect report.count("main@100   nothing    nothing       entry 70, and 1 more unfinished\n")
+      == 4
+  })
+}
+
 test "an exact proof finishes the bisection of the same two checkpoints" with scenarios {
   // cat leaves before it can answer, and then the log itself shows ann the fork.
   story = "witnesses ann bob cat\nhistory main 100\nhistory evil 100 forks main at 100\n"
