@@ -186,9 +186,8 @@ fn Trial.play_round(edit self) {
   for id, witness in @simulation.witnesses {
     if is_honest { expect witness.evidence.held.is_empty() }
     for held in witness.evidence.held {
-      (left, right) = (@forks.entries_of(held.fork.left), @forks.entries_of(held.fork.right))
-      fork = first_difference(left, right) else panic("a proof's two sides are one history")
-      expect left.size == right.size and held.fork.agreed < fork
+      fork = @fork_of(held.fork)
+      expect held.fork.left.length == held.fork.right.length and held.fork.agreed < fork
       @fork_held[id] = min(fork, @fork_held[id] else fork)
     }
 
@@ -279,6 +278,22 @@ test "a bisection stays unfinished only if nobody who stays was shown one of its
   trial.settle(now => now.present().flat_map(id => now.proofs(id)).all(found => {
     found.agreed + 1 == found.left.length
       or not (now.is_at_hand(found.left) and now.is_at_hand(found.right))
+  }))
+}
+
+fn Trial.fork_of(self, found: ForkProof) -> Int {
+  first_difference(@forks.entries_of(found.left), @forks.entries_of(found.right))
+    else panic("a proof's two sides are one history")
+}
+
+test "nobody who stays goes on endorsing a fork that another who stays can prove" (
+  departure: Departure,
+  story: Story,
+  weather: Weather,
+) {
+  var trial = Trial.after(departure, story, weather)
+  trial.settle(now => now.present().flat_map(id => now.proofs(id)).all(found => {
+    now.present().all(id => now.endorsed(id).size < now.fork_of(found))
   }))
 }
 
