@@ -4,7 +4,9 @@
 - **Where is "the fork" while a proof is still being narrowed?** Two different checkpoints of
   length 1000 only say that the fork is somewhere in entries 1 to 1000. We take the safe reading:
   the witness endorses only as far as the two are known to agree. If everyone who could answer has
-  left for good, it stays that way.
+  left for good, it stays that way. Such a proof spreads even when an exact one is known, since its
+  fork may be earlier. The price is that one unanswerable proof can stop all endorsing, though it may
+  only be of the known fork again. Should the witnesses give up on it in the end?
 - **Does each of several forks need its own proof?** We take it that the earliest is enough, since
   nothing is endorsed beyond it. A proof is dropped once another, which is shorter or at least as
   narrow, is known to show a fork that's no later.
@@ -20,7 +22,9 @@
 5. Nothing is called corroborated, in a witness's row or a history's, unless a quorum of different
    witnesses has endorsed it by then. With the default quorum, two sides of a fork never both are.
 6. If witnesses who were shown different histories stay and can sometimes reach each other, everyone
-   who stays ends up with a proof.
+   who stays ends up with a proof. None of them goes on endorsing a fork that another can prove.
+7. A witness's best proof never gets worse, and a bisection is finished if witnesses who stay were
+   shown both of its sides.
 
 ## Other rules that a user would notice
 - An absent witness sends nothing, and misses both messages and whatever the log shows it then. It

@@ -55,6 +55,7 @@ Each round, a witness sends a random partner its checkpoint, its endorsement and
 gets a reply. Two checkpoints of one length that differ are already a proof, but a *wide* one: the
 fork could be at any entry up to that length. Its holder asks about shorter prefixes, again each
 round until it's answered, and meanwhile endorses only as far as the two sides are known to agree.
+If a wide proof holds it back further than its best one does, it sends its partner that one too.
 
 The witness's rules are in src/witness.stet, over src/evidence.stet, src/fork.stet and
 src/tally.stet. src/log.stet keeps a witness from forging a checkpoint or looking inside one.

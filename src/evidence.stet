@@ -68,6 +68,18 @@ pub fn Evidence.best(self) -> ForkProof? {
   @held.min_by(each => each.fork.rank())?.fork
 }
 
+// The proof that holds an endorsement back furthest, if the best one doesn't hold it back as far.
+// It's still wide, and its fork may be earlier than the best one's.
+pub fn Evidence.stricter_than_best(self) -> ForkProof? {
+  claim match result {
+    some(found) => @holds(found) and @clears(found.agreed)
+    none => @best() is not some(best) or @clears(best.agreed)
+  }
+
+  strictest = try @held.min_by(each => (each.fork.agreed, each.fork.length()))?.fork
+  if @best()?.agreed == strictest.agreed { none } else { strictest }
+}
+
 pub fn Evidence.answer(self, question: Question, own: History) -> Answer? {
   claim if result is some(found) { found.question == question }
   claim if own.answer(question) is not none { result is not none }

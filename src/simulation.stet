@@ -49,8 +49,8 @@ pub spec fn Simulation.is_calm(self, whole: Checkpoint) -> Bool {
       witness.shown.head.is_prefix_of(whole) and witness.evidence.held.is_empty()
     }
     and every envelope in @network.posted {
-      envelope.message.digest() is not some(digest)
-        or (digest.fork is none and digest.seen.is_prefix_of(whole))
+      envelope.message.fork() is none
+        and (envelope.message.digest() is not some(digest) or digest.seen.is_prefix_of(whole))
     }
 }
 

@@ -139,7 +139,7 @@ fn Trial.overhear(edit self, envelope: Envelope) {
   (from, to) = (envelope.from, envelope.to)
   endorsed = match envelope.message {
     :gossip(digest) | :reply(digest) => @forks.entries_of(digest.endorsed)
-    :ask(_) | :answer(_) => []
+    :warn(_) | :ask(_) | :answer(_) => []
   }
 
   expect @kept[from].first_items(endorsed.size) == endorsed

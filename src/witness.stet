@@ -9,7 +9,7 @@ import ./tally { Quorum, Tally }
 // bisection holds `endorsed` back.
 pub data Digest { seen: Checkpoint, endorsed: Checkpoint, fork: ForkProof? }
 
-pub type Message = gossip(Digest) | reply(Digest) | ask(Question) | answer(Answer)
+pub type Message = gossip(Digest) | reply(Digest) | warn(ForkProof) | ask(Question) | answer(Answer)
 
 // Only this module can write an envelope, so nothing that carries one can change its sender.
 pub type Envelope {
@@ -21,8 +21,13 @@ pub type Envelope {
 pub spec fn Message.digest(self) -> Digest? {
   match self {
     :gossip(digest) | :reply(digest) => digest
-    :ask(_) | :answer(_) => none
+    :warn(_) | :ask(_) | :answer(_) => none
   }
+}
+
+// The proof that it passes on.
+pub spec fn Message.fork(self) -> ForkProof? {
+  if self is :warn(found) { found } else { @digest()?.fork }
 }
 
 // Whether the sender endorses this checkpoint in it, alone or as part of a longer one.
@@ -92,14 +97,20 @@ spec fn Witness.may_send(self, digest: Digest) -> Bool {
     and has_best_proof
 }
 
-// A witness writes only in its own name.
+// A witness writes only in its own name, and passes on only proofs that it holds.
 spec fn Witness.may_post(self, envelope: Envelope) -> Bool {
-  envelope.from == @id and (envelope.message.digest() is not some(digest) or @may_send(digest))
+  envelope.from == @id
+    and (envelope.message.digest() is not some(digest) or @may_send(digest))
+    and (envelope.message.fork() is not some(found) or @evidence.holds(found))
 }
 
 // Whether one of the witness's history and the checkpoint's is a prefix of the other.
 spec fn Witness.is_consistent_with(self, checkpoint: Checkpoint) -> Bool {
   checkpoint.is_prefix_of(@shown.head) or @shown.head.is_prefix_of(checkpoint)
+}
+
+spec fn Witness.has_no_quarrel_with(self, message: Message) -> Bool {
+  message.digest() is not some(digest) or @is_consistent_with(digest.seen)
 }
 
 // How many of the witness's entries a message shows that its sender endorses.
@@ -194,6 +205,13 @@ pub fn Witness.tick(edit self, partner: WitnessId) -> List<Envelope> {
     and first.message is :gossip(digest)
     and digest.endorsed == @endorsed()
 
+  // It's also sent a proof that holds it back at least as far as any that the witness has.
+  claim @evidence.held.is_empty() or any envelope in result {
+    envelope.to == partner
+      and envelope.message.fork() is some(found)
+      and @evidence.clears(found.agreed)
+  }
+
   // Taking a turn finds no fork, and takes back no endorsement.
   claim if old @evidence.held.is_empty() { @evidence.held.is_empty() }
   claim @endorsed().length >= (old self).endorsed().length
@@ -202,6 +220,7 @@ pub fn Witness.tick(edit self, partner: WitnessId) -> List<Envelope> {
 
   @evidence.review(@shown)
   var outbox: List<Envelope> = [@envelope(partner, :gossip(@digest(@shown.head.length)))]
+  if @evidence.stricter_than_best() is some(found) { outbox.push(@envelope(partner, :warn(found))) }
   for (question, source) in @evidence.open_questions(@shown) {
     // The source may have left, so the partner is asked too.
     outbox.push(@envelope(partner, :ask(question)))
@@ -227,7 +246,7 @@ pub fn Witness.receive(edit self, from: WitnessId, message: Message) -> Envelope
   }
 
   // A proof that arrives is binding from then on, and the witness's best is at least as good.
-  claim if message.digest() is some(digest) and digest.fork is some(given) {
+  claim if message.fork() is some(given) {
     @evidence.has_one_as_good_as(given) and every length: Size {
       if given.forks_within(length) { @evidence.forks_within(length) }
     }
@@ -243,17 +262,12 @@ pub fn Witness.receive(edit self, from: WitnessId, message: Message) -> Envelope
   }
 
   // Being behind the sender, or ahead of it, changes nothing.
-  claim match message.digest() {
-    some(digest) => if digest.fork is none and @is_consistent_with(digest.seen) {
-      @evidence.held == old @evidence.held
-    }
-    none => @evidence.held == old @evidence.held
+  claim if message.fork() is none and @has_no_quarrel_with(message) {
+    @evidence.held == old @evidence.held
   }
 
   // If such a sender passes a proof on, that's the only fork that the witness learns of.
-  claim if message.digest() is some(digest)
-      and digest.fork is some(given)
-      and @is_consistent_with(digest.seen) {
+  claim if message.fork() is some(given) and @has_no_quarrel_with(message) {
     every length: Size {
       if @evidence.forks_within(length) {
         (old self).evidence.forks_within(length) or given.forks_within(length)
@@ -279,6 +293,7 @@ pub fn Witness.receive(edit self, from: WitnessId, message: Message) -> Envelope
       return @envelope(from, :reply(@digest(@evidence.safe_length(digest.seen.length))))
     }
     :reply(digest) => @compare(from, digest)
+    :warn(found) => @evidence.hold(found, from, @shown)
     :ask(question) => return @envelope(from, :answer(try @evidence.answer(question, @shown)))
     :answer(answer) => @evidence.learn(answer)
   }

@@ -59,6 +59,17 @@ test "a known fork doesn't hide an earlier one" {
   expect witnesses[0].endorsed() == honest().checkpoint(19)
 }
 
+test "a witness passes on a second proof only if it's the stricter" {
+  var witnesses = witnesses_shown([honest(), forked_at(20), honest()])
+  for envelope in witnesses[1].tick(0) { _ = witnesses[0].receive(1, envelope.message) }
+  expect not witnesses[0].tick(2).any(envelope => envelope.message is :warn(_))
+
+  witnesses[0].see(forked_at(70))
+  take_turn(edit witnesses, 0, 2)
+  expect witnesses[2].evidence.best() == exact_proof(70)
+  expect witnesses[2].endorsed().length == 0
+}
+
 test "a log that grows past a known fork doesn't start another bisection" {
   var witnesses = witnesses_shown([honest().shortened(50), forked_at(37).shortened(50)])
   talk(edit witnesses, 0, 1)
