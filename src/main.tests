@@ -152,16 +152,34 @@ test "a proof that can't be narrowed still holds a witness back after an exact o
   })
 }
 
-// One witness hears from eve before she leaves, just as they all catch the later fork.
 const two_forks = "witnesses ann bob cat dan eve\n{two_histories}"
-  + "history early 100 forks main at 20\nshow main to ann bob cat dan\nshow early to eve\n"
-  + "at 2 leave eve\nat 2 show evil to ann bob cat dan\n"
+  + "history early 100 forks main at 20\nshow main to ann bob cat dan\n"
 
 test "the exact proof of a later fork doesn't keep a wide one from spreading" with scenarios {
+  // One witness hears from eve before she leaves, just as they all catch the later fork.
+  story = two_forks + "show early to eve\nat 2 leave eve\nat 2 show evil to ann bob cat dan"
   with_tool(() => {
-    report = run_command("- --loss 0 --delay 1", input: two_forks).stdout
+    report = run_command("- --loss 0 --delay 1", input: story).stdout
     expect report.count("main@100   nothing    nothing       entry 70, and 1 more unfinished\n")
       == 4
+  })
+}
+
+test "the report doesn't vouch for entries that a second proof puts in doubt" with scenarios {
+  // dan has corroborated all of main, and leaves before either fork comes to light.
+  story = two_forks
+    + "leave eve\nat 50 leave dan\nat 50 return eve\nat 50 show early to eve\n"
+    + "at 51 leave eve\nat 51 show evil to ann bob cat"
+  with_tool(() => {
+    report = run_command("- --loss 0 --delay 1", input: story).stdout
+    expect report.count("main@100   nothing    nothing       entry 70, and 1 more unfinished\n")
+      == 3
+    expect report.contains("main         100             0\n")
+    expect report.starts_with("""
+      FORK at entry 70.
+      The log showed both evil@70 and main@70, which differ only in that entry.
+      Another bisection is unfinished, so there may be a fork as early as entry 1.
+      """)
   })
 }
 
