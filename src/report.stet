@@ -71,6 +71,11 @@ fn corroborated_length(
   claim result == 0 or simulation.endorsers(history.head.prefix(result)) >= quorum
   claim if best is some(found) { not found.forks_within(result) }
 
+  // It vouches for nothing that a proof keeps a witness who is present from endorsing.
+  claim every id, witness in simulation.witnesses {
+    if simulation.is_present[id] { witness.evidence.clears(result) }
+  }
+
   // Nothing that a witness has corroborated is left out, unless it may reach the fork.
   claim every length: Size {
     if result < length <= history.head.length

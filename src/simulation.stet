@@ -17,6 +17,7 @@ pub type Simulation {
   upcoming: List<Event>,         // the next one is last
   partners: random.Rng,
 }
+  claim @is_present.size == @witnesses.size
   claim every id, witness in @witnesses { witness.id == id }
   claim every envelope in @network.posted { fits_its_sender(envelope, @witnesses) }
   claim every witness in @witnesses { counts_only_what_was_sent(witness, @network) }
