@@ -10,6 +10,9 @@
 - **Does each of several forks need its own proof?** We take it that the earliest is enough, since
   nothing is endorsed beyond it. A proof is dropped once another, which is shorter or at least as
   narrow, is known to show a fork that's no later.
+- **Should an absent witness's unfinished proof hold the report back?** We take it that it does only
+  if it's the best proof. Otherwise anyone who left partway through a bisection would wipe out what
+  the others went on to establish. So a history's row can pass a fork that only such a proof shows.
 - **What does "corroborated" mean?** We take it to mean that a witness has heard a quorum of
   witnesses, itself included, endorse that prefix. The quorum is a majority unless the user says.
 - **Can a witness lie?** We take it that only the log does. Witnesses are honest, but may be absent.
@@ -34,7 +37,7 @@
 - An endorsement that has been heard goes on counting after its witness leaves or endorses less. A
   witness only counts those that it hears first-hand, and that are no longer than its own history.
 - A history's row has the most of it that any witness found a quorum for, but stops before the fork
-  that the report shows. So two histories are both corroborated as far as they're the same, even if
+  that the report shows, and before any that a present witness is still narrowing. So two histories are both corroborated as far as they're the same, even if
   nobody was shown one of them.
 - The report shows the shortest proof that anyone holds, and of those the narrowest. Someone may have
   reached a narrower range in a longer proof. "And 1 more unfinished" in a witness's row is a wide

@@ -4,7 +4,7 @@ A public build log should only ever grow, but a faulty one might show different 
 different people. `twofaced` simulates witnesses who gossip over a lossy network about what the log
 showed them. They narrow a disagreement to the first entry where the histories fork, and spread a
 proof of it, which is two different checkpoints for the same length. Of several forks, the earliest
-is reported.
+is reported, with a warning if a bisection that's still open could show an earlier one.
 
     $ stet build -o tmp/twofaced
     $ tmp/twofaced examples/two-faced.txt

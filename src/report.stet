@@ -22,14 +22,38 @@ pub fn best_proof(witnesses: [Witness]) -> ForkProof? {
   witnesses.filter_map(witness => witness.evidence.best()).min_by(found => found.rank())
 }
 
+// Whether this many entries are known to come before the fork of the best proof, and of every proof
+// that a present witness holds. Absent ones may be partway through bisections that have since
+// ended.
+spec fn is_undisputed(simulation: Simulation, length: Size) -> Bool {
+  (best_proof(simulation.witnesses) is not some(best) or length <= best.agreed)
+    and every id, witness in simulation.witnesses {
+      if simulation.is_present[id] { witness.evidence.clears(length) }
+    }
+}
+
+// Returns the most entries that are undisputed, or none if nobody holds a proof.
+fn undisputed_length(simulation: Simulation) -> Size? {
+  claim every length: Size {
+    is_undisputed(simulation, length) == (result is not some(most) or length <= most)
+  }
+
+  var most = try best_proof(simulation.witnesses)?.agreed
+  for id, witness in simulation.witnesses {
+    if simulation.is_present[id] { most = witness.evidence.safe_length(most) }
+  }
+
+  most
+}
+
 pub fn render(scenario: Scenario, simulation: Simulation, quorum: Quorum) -> Text {
   witnesses = simulation.witnesses
-  best = best_proof(witnesses)
+  undisputed = undisputed_length(simulation)
   corroborated = witnesses.map(witness => witness.corroborated(quorum))
 
   var history_rows: List<List<Text>> = [["history", "entries", "corroborated"]]
   for name, history in scenario.histories {
-    length = corroborated_length(history, simulation, quorum, corroborated, best)
+    length = corroborated_length(history, simulation, quorum, corroborated, undisputed)
     history_rows.push([name, "{history.head.length}", "{length}"])
   }
 
@@ -45,7 +69,7 @@ pub fn render(scenario: Scenario, simulation: Simulation, quorum: Quorum) -> Tex
   }
 
   sections: List<Text> = [
-    verdict(best),
+    verdict(best_proof(witnesses), undisputed),
     unicode.format_table(history_rows, [:left, :right, :right]),
     unicode.format_table(witness_rows, []),
     statistics(simulation, quorum),
@@ -62,24 +86,23 @@ fn corroborated_length(
   simulation: Simulation,
   quorum: Quorum,
   corroborated: [Checkpoint],
-  best: ForkProof?,
+  undisputed: Size?,
 ) -> Size {
   proved require corroborated == simulation.witnesses.map(witness => witness.corroborated(quorum))
-  proved require best == best_proof(simulation.witnesses)
+  proved require undisputed == undisputed_length(simulation)
 
   claim result <= history.head.length
   claim result == 0 or simulation.endorsers(history.head.prefix(result)) >= quorum
-  claim if best is some(found) { not found.forks_within(result) }
+  claim if best_proof(simulation.witnesses) is some(best) { not best.forks_within(result) }
 
   // It vouches for nothing that a proof keeps a witness who is present from endorsing.
   claim every id, witness in simulation.witnesses {
     if simulation.is_present[id] { witness.evidence.clears(result) }
   }
 
-  // Nothing that a witness has corroborated is left out, unless it may reach the fork.
+  // Nothing that a witness has corroborated is left out, unless it may reach a fork.
   claim every length: Size {
-    if result < length <= history.head.length
-        and (best is not some(found) or length <= found.agreed) {
+    if result < length <= history.head.length and is_undisputed(simulation, length) {
       every finding in corroborated { not history.head.prefix(length).is_prefix_of(finding) }
     }
   }
@@ -101,7 +124,7 @@ fn corroborated_length(
     longest = max(longest, min(in_common, corroborated[id].length))
   }
 
-  length = if best is some(found) { min(longest, found.agreed) } else { longest }
+  length = min(longest, undisputed else longest)
   prove every witness in simulation.witnesses {
     if length > 0 and history.head.prefix(length).is_prefix_of(witness.corroborated(quorum)) {
       simulation.endorsers(history.head.prefix(length)) >= quorum
@@ -123,10 +146,10 @@ pub proof fn majority_rows_never_conflict(
   require 2 * quorum > simulation.witnesses.size
 
   spec corroborated = simulation.witnesses.map(witness => witness.corroborated(quorum))
-  spec best = best_proof(simulation.witnesses)
+  spec undisputed = undisputed_length(simulation)
   spec shared = min(
-    corroborated_length(a, simulation, quorum, corroborated, best),
-    corroborated_length(b, simulation, quorum, corroborated, best),
+    corroborated_length(a, simulation, quorum, corroborated, undisputed),
+    corroborated_length(b, simulation, quorum, corroborated, undisputed),
   )
 
   claim a.head.prefix(shared) == b.head.prefix(shared)
@@ -134,8 +157,8 @@ pub proof fn majority_rows_never_conflict(
   if shared > 0 {
     majorities_never_back_both_sides(
       simulation,
-      a.head.prefix(corroborated_length(a, simulation, quorum, corroborated, best)),
-      b.head.prefix(corroborated_length(b, simulation, quorum, corroborated, best)),
+      a.head.prefix(corroborated_length(a, simulation, quorum, corroborated, undisputed)),
+      b.head.prefix(corroborated_length(b, simulation, quorum, corroborated, undisputed)),
     )
   } else {
     empty_prefix(a.head, b.head)
@@ -170,14 +193,20 @@ fn position(simulation: Simulation, witness: Witness) -> Text {
   "{endorsement}, and places a fork in {proofs}"
 }
 
-fn verdict(best: ForkProof?) -> Text {
+fn verdict(best: ForkProof?, undisputed: Size?) -> Text {
   found = best else return "No witness found a fork.\n"
   labels = ["{found.left}", "{found.right}"].sorted()
   conflict = "The log showed both {labels[0]} and {labels[1]}"
-  if found.is_exact() {
+  finding = if found.is_exact() {
     "FORK at {location(found)}.\n{conflict}, which differ only in that entry.\n"
   } else {
     "FORK somewhere in {location(found)}.\n{conflict}, and their bisection is unfinished.\n"
+  }
+
+  if undisputed is some(length) and length < found.agreed {
+    "{finding}Another bisection is unfinished, so there may be a fork as early as entry {length + 1}.\n"
+  } else {
+    finding
   }
 }
 

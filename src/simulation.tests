@@ -340,6 +340,12 @@ fn Trial.best_proof(self) -> ForkProof? {
   best_of(@simulation.witnesses.flat_map(witness => @proofs(witness.id)))
 }
 
+// The entries before any that the best proof, or a present witness's, leaves in doubt.
+fn Trial.undisputed(self) -> Int {
+  best = @best_proof() else return 12
+  ([best] + @present().flat_map(id => @proofs(id))).map(found => found.agreed).min() else 12
+}
+
 // The report's opening words, for each proof that's as good as the best.
 fn Trial.verdicts(self) -> List<Text> {
   best = @best_proof() else return ["No witness found a fork.\n"]
@@ -353,7 +359,7 @@ fn Trial.verdicts(self) -> List<Text> {
 
 fn Trial.history_row(self, name: Name, quorum: Int) -> Text {
   findings = List.filled_by(witness_count, id => @corroborated(id, quorum))
-  var entries = @forks.entries(name, @best_proof()?.agreed else 12)
+  var entries = @forks.entries(name, @undisputed())
   while not findings.any(finding => finding.first_items(entries.size) == entries) {
     _ = entries.pop()
   }
@@ -388,6 +394,12 @@ test "the report says what the model does, whenever the run is stopped" (
     text = report.render(trial.script, trial.simulation, quorum)
     sections = text.split_text("\n\n")
     expect trial.verdicts().any(verdict => text.starts_with(verdict))
+    has_doubt = trial.undisputed() < (trial.best_proof()?.agreed else 0)
+    expect sections[0].lines().size == 1 + Int(trial.best_proof() is not none) + Int(has_doubt)
+    if has_doubt {
+      expect sections[0].ends_with(" as early as entry {trial.undisputed() + 1}.")
+    }
+
     expect rows_of(sections[1]) == Name.all.map(name => trial.history_row(name, quorum))
     expect rows_of(sections[2])
       == List.filled_by(witness_count, id => trial.witness_row(id, quorum))
