@@ -33,9 +33,13 @@ no fork was found, 1 if one was, and 2 for a mistake in the input.
 | `--loss PERCENT` | 20 | the share of messages that are lost |
 | `--delay ROUNDS` | 2 | the most rounds that a message takes |
 | `--quorum N` | a majority | how many witnesses it takes to corroborate |
-| `--rounds N` | the last event + 1000 + 2 for each witness | when to stop |
+| `--rounds N` | the last event + 1000 + n log n for n witnesses | when to stop |
 | `--seed N` | 1 | the same seed repeats a run exactly |
 | `--trace` | | print each change in what a witness endorses or can prove |
+
+In the default for `--rounds`, log n is to base 2, rounded down, and at least 2. It suits the default
+loss and delay. With much more of either, give more rounds, since the report only has what the
+witnesses had learned when the run stopped.
 
 ## Scenarios
 A scenario is a file, or `-` for standard input. Names are declared before they're used. Entries and
@@ -60,8 +64,9 @@ If a wide proof holds it back further than its best one does, it sends its partn
 The witness's rules are in src/witness.stet, over src/evidence.stet, src/fork.stet and
 src/tally.stet. src/log.stet keeps a witness from forging a checkpoint or looking inside one.
 
-With two histories of 2^56 entries, 1,000 witnesses take about 3 seconds, and 5,000 take a minute
-and 1.6 GB. The slow case is a log with many faces that all fork early, since each pair is bisected
+With two histories of 2^56 entries, 1,000 witnesses take about 12 seconds, and 5,000 take six
+minutes and 1.6 GB. Most of that is waiting for the last endorsements, which `--rounds` can cut short.
+The slow case is a log with many faces that all fork early, since each pair is bisected
 separately: 100 witnesses who each saw their own take 4 to 7 seconds.
 
 ## What's proved

@@ -17,7 +17,7 @@ data Options {
   loss: Percent = 20,    // the share of messages that are lost
   delay: Round = 2,      // the most rounds that a message takes
   quorum: Quorum?,       // how many witnesses it takes to corroborate (default: a majority)
-  rounds: Round?,        // when to stop (default: the last event + 1000 + 2 for each witness)
+  rounds: Round?,        // when to stop (default: the last event + 1000 + n log n for n witnesses)
   seed: Int = 1,         // another seed gives other partners, losses and delays
   trace: Bool,           // print each change in what a witness endorses or can prove
 }
@@ -34,10 +34,11 @@ fn read_scenario(file: cli.FileOrDash) -> Scenario {
   scenario.parse(text) catch problem { fail BadInput { message: "{problem}" } }
 }
 
-// With the default loss and delay, this is ample for bisecting the longest history. Hearing from a
-// quorum takes longer the more witnesses there are.
+// With the default loss and delay, 1,000 rounds are ample for bisecting the longest history. A
+// quorum may need every witness who is present, and meeting all n at random takes n log n rounds.
 fn default_rounds(story: Scenario) -> Int {
-  (story.events.last()?.round else 0) + 1000 + 2 * story.witnesses.size
+  count = story.witnesses.size
+  (story.events.last()?.round else 0) + 1000 + count * max(2, count.bit_width() - 1)
 }
 
 // Returns whether a fork was found.
