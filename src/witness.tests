@@ -79,6 +79,23 @@ test "a log that grows past a known fork doesn't start another bisection" {
   expect witnesses.all(witness => witness.endorsed().length == 36)
 }
 
+// A third face, which leaves the honest history at the same entry as `forked_at(37)`.
+fn third_face() -> History { honest().branch("third", 37, 100) }
+
+test "gossip stops short of an exact proof, so a third face needs no bisection of its own" {
+  var witnesses = witnesses_shown([honest(), third_face()])
+  witnesses[0].see(forked_at(37))
+  for envelope in witnesses[0].tick(1) { _ = witnesses[1].receive(0, envelope.message) }
+  expect witnesses[1].evidence.held.map(held => held.fork) == [exact_proof(37)]
+}
+
+test "a reply doesn't start a second bisection of a disagreement that's in hand" {
+  var witnesses = witnesses_shown([honest(), forked_at(37).shortened(80), third_face()])
+  for envelope in witnesses[1].tick(0) { _ = witnesses[0].receive(1, envelope.message) }
+  take_turn(edit witnesses, 2, 0)
+  expect witnesses[2].evidence.held.map(held => held.fork.right) == [forked_at(37).checkpoint(80)]
+}
+
 test "a witness catches a log that rewrites what it showed, but not one that shows less" {
   var witness = Witness.new(0)
   witness.see(honest())
