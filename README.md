@@ -26,7 +26,8 @@ is reported, with a warning if a bisection that's still open could show an earli
 
 `main@612` is the checkpoint of main's first 612 entries, which are also evil's. A prefix is
 *corroborated* when a witness has heard a quorum endorse it, counting itself. The exit code is 0 if
-no fork was found, 1 if one was, and 2 for a mistake in the input.
+no fork was found, 1 if one was, 2 for a mistake in the input, and 101 if the report couldn't be
+written.
 
 | Option | Default | |
 |-|-|-|
@@ -66,8 +67,12 @@ src/tally.stet. src/log.stet keeps a witness from forging a checkpoint or lookin
 
 With two histories of 2^56 entries, 1,000 witnesses take about 12 seconds, and 5,000 take six
 minutes and 1.6 GB. Most of that is waiting for the last endorsements, which `--rounds` can cut short.
-The slow case is a log with many faces that all fork early, since each pair is bisected
-separately: 100 witnesses who each saw their own take 4 to 7 seconds.
+Three kinds of scenario are slow:
+- A log with many faces that all fork early, since each pair is bisected separately. 100 witnesses
+  who each saw their own take 8 seconds, and 1,000 take two minutes and 1.8 GB.
+- A long chain of histories that each fork from the last. 2,000 take 2 seconds, and 8,000 take half a
+  minute and 2.4 GB.
+- A very late event, since every round before it is played. One in round 2^56 is never reached.
 
 ## What's proved
 These hold for one witness, whatever messages it gets, and in whatever order.
@@ -84,7 +89,9 @@ These hold for one witness, whatever messages it gets, and in whatever order.
   the witness has when it arrives, and a later message never takes it back.
 - A witness writes only in its own name. On its turn it sends its partner all that it endorses, and
   it replies to gossip and answers questions about its own history. The proof that it passes on is
-  the best that it holds: the shortest, and of those the narrowest.
+  the best that it holds: the shortest, and of those the narrowest. On its turn, it also passes on
+  one that holds an endorsement back as far as any that it has, which may be the same one.
+- A witness's best proof is at least as good as every proof that it has held or received.
 
 These hold for a whole run, whatever the scenario, the losses and the delays, and whenever it stops.
 - If all that the log shows is part of one history, no witness ever holds a proof, and no fork is
@@ -92,8 +99,8 @@ These hold for a whole run, whatever the scenario, the losses and the delays, an
 - Whatever a witness counts as corroborated, and the length that's worked out for each history's
   row, has been endorsed by a quorum of different witnesses. Each of them has sent that endorsement
   by then, or endorses it still.
-- A history's row has the most of it that any witness has corroborated, but stops where the reported
-  proof's two sides are no longer known to agree.
+- A history's row has the most of it that any witness has corroborated, but stops where the two sides
+  of the reported proof, or of any that a present witness holds, are no longer known to agree.
 - The default quorum is more than half of the witnesses. With such a quorum, two rows never vouch
   for different sides of a fork, even one that nobody has found.
 - The proof that's picked for the report is one that a witness holds, and nobody holds a better one.
@@ -105,9 +112,12 @@ take as given that witnesses are honest, and that checkpoints are equal just whe
 
 ## What's only tested
 - That forks are found. In generated scenarios with loss, delay and absences, everyone who stays gets
-  a proof of any fork among them. If all come back, each has the earliest fork's exact entry, and is
-  corroborated as far as it can be. These have five witnesses and four histories of 12 entries, and
-  larger cases are tested by example.
+  a proof of any fork among them, and stops endorsing any fork that one of them can prove. Their
+  bisections finish unless none of them was shown one of the sides. If all come back, each has the
+  earliest fork's exact entry, and is corroborated as far as it can be. These have five witnesses and
+  four histories of 12 entries, and larger cases are tested by example.
+- That a witness answers about a history that contradicts its own.
+- That the default number of rounds is enough. It makes a miss unlikely, and not impossible.
 - That events happen in their round, and that an absent witness neither sends nor hears anything.
 - That the report prints the right values in the right places. Its verdict and both tables are
   compared with a plain model after every round of a generated scenario.

@@ -1,5 +1,5 @@
-// What the command prints. It's all taken from what the witnesses have learned, and never from
-// where the scenario says that its histories fork.
+// What the command prints. Proofs and endorsements are taken only from the witnesses. The scenario
+// gives the names, and how much of each history a witness's finding covers.
 import unicode
 import ./fork { ForkProof }
 import ./log { Checkpoint, History, empty_prefix }
