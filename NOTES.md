@@ -37,8 +37,8 @@
 - An endorsement that has been heard goes on counting after its witness leaves or endorses less. A
   witness only counts those that it hears first-hand, and that are no longer than its own history.
 - A history's row has the most of it that any witness found a quorum for, but stops before the fork
-  that the report shows, and before any that a present witness is still narrowing. So two histories are both corroborated as far as they're the same, even if
-  nobody was shown one of them.
+  that the report shows, and before any that a present witness is still narrowing. So two histories
+  are both corroborated as far as they're the same, even if nobody was shown one of them.
 - The report shows the shortest proof that anyone holds, and of those the narrowest. Someone may have
   reached a narrower range in a longer proof. "And 1 more unfinished" in a witness's row is a wide
   proof whose fork may be earlier, and which holds that witness's endorsement back.
