@@ -219,3 +219,36 @@ test "if nobody can answer, a witness endorses only what it had narrowed" {
   talk(edit witnesses, 0, 2)
   for id in [0, 2] { expect witnesses[id].endorsed() == honest().checkpoint(64) }
 }
+
+test "one message places a fork after what was agreed, for its recipient and those that it tells" {
+  agreed = honest().shortened(60)
+  var witnesses = witnesses_shown([agreed, agreed, each(honest(), forked_at(70).shortened(90))])
+  talk(edit witnesses, 0, 1)
+  witnesses[0].see(honest())
+  witnesses[1].see(forked_at(70))
+  for envelope in witnesses[1].tick(0) { _ = witnesses[0].receive(1, envelope.message) }
+  expect witnesses[0].evidence.held.map(held => (held.fork.agreed, held.fork.length()))
+    == [(60, 100)]
+
+  // The third has never heard from the others, and may be on either side.
+  take_turn(edit witnesses, 0, 2)
+  expect witnesses[2].evidence.best() == witnesses[0].evidence.best()
+  take_turn(edit witnesses, 2, 0)
+  for id in [0, 2] { expect witnesses[id].endorsed() == agreed.head }
+}
+
+test "gossip that was overtaken doesn't cost what was agreed while it was on its way" {
+  var witnesses = witnesses_shown([honest().shortened(60), forked_at(70)])
+  slow = witnesses[1].tick(0)
+  take_turn(edit witnesses, 0, 1)
+  witnesses[0].see(honest())
+  for envelope in slow { _ = witnesses[0].receive(1, envelope.message) }
+  expect witnesses[0].endorsed() == honest().checkpoint(60)
+}
+
+test "what was agreed with one witness says nothing about a fork with another" {
+  var witnesses = witnesses_shown([honest(), honest().shortened(60), forked_at(20)])
+  talk(edit witnesses, 0, 1)
+  for envelope in witnesses[2].tick(0) { _ = witnesses[0].receive(2, envelope.message) }
+  expect witnesses[0].endorsed().length == 0
+}
