@@ -29,6 +29,13 @@ pub type Simulation {
     }
   }
 
+  // Entries that all have heard each other endorse are never lost, unless the log rewrites them.
+  claim every method {
+    every agreed: Checkpoint {
+      if (old self).has_settled(agreed) { @has_settled(agreed) }
+    }
+  }
+
 // A message speaks only of the history that its sender was shown.
 spec fn fits_its_sender(envelope: Envelope, witnesses: [Witness]) -> Bool {
   sender = witnesses.get(envelope.from) else return false
@@ -52,6 +59,24 @@ pub spec fn Simulation.is_calm(self, whole: Checkpoint) -> Bool {
     and every envelope in @network.posted {
       envelope.message.fork() is none
         and (envelope.message.digest() is not some(digest) or digest.seen.is_prefix_of(whole))
+    }
+}
+
+// Whether every witness endorses `agreed` and has heard every other do so, no proof that was sent
+// has put it in doubt, and the log won't show anyone a history that contradicts it.
+spec fn Simulation.has_settled(self, agreed: Checkpoint) -> Bool {
+  every witness in @witnesses {
+    witness.endorses(agreed) and every other in 0..@witnesses.size {
+      other == witness.id or witness.heard_from(other) >= agreed.length
+    }
+  }
+    and every envelope in @network.posted {
+      envelope.message.fork() is not some(found) or agreed.length <= found.agreed
+    }
+    and every event in @upcoming {
+      event.action is not :show(history)
+        or history.head.is_prefix_of(agreed)
+        or agreed.is_prefix_of(history.head)
     }
 }
 

@@ -72,9 +72,17 @@ type Trial {
   endorsable: List<List<Int?>> = [],
   // For each witness, the most of its own history that it has heard each other endorse.
   heard: List<List<Int>> = List.filled(witness_count, List.filled(witness_count, 0)),
+  // For each witness, how many entries nothing that it has been shown or sent may cost it.
+  spared: List<Int> = List.filled(witness_count, 12),
 }
 
-fn Trial.new(story: Story, weather: Weather, everyone_returns: Bool) -> Trial {
+// The `prelude` is played before the story.
+fn Trial.new(
+  story: Story,
+  weather: Weather,
+  everyone_returns: Bool,
+  prelude: [Step] = [],
+) -> Trial {
   forks = story.forks
   var text = """
     witnesses w0 w1 w2 w3 w4
@@ -91,7 +99,7 @@ fn Trial.new(story: Story, weather: Weather, everyone_returns: Bool) -> Trial {
 
   closing = List.filled_by(witness_count, who => Step { wait: 1, who, deed: :come_back })
   var round = 1, timeline = List<(Int, Step)>()
-  for step in opening + story.steps + if everyone_returns { closing } else { [] } {
+  for step in prelude + opening + story.steps + if everyone_returns { closing } else { [] } {
     round += step.wait
     text.add("\nat {round} {step.deed.words()} w{step.who}")
     timeline.push((round, step))
@@ -116,11 +124,17 @@ fn Deed.words(self) -> Text {
   if self is :leave { "leave" } else { "return" }
 }
 
+fn Trial.spare_only(edit self, id: WitnessId, length: Int) {
+  @spared[id] = min(@spared[id], length)
+}
+
 fn Trial.take_step(edit self, step: Step) {
   if step.deed is :leave | :come_back { @is_present[step.who] = step.deed is :come_back }
   if step.deed.shown() is some((name, length)) and @is_present[step.who] {
     entries = @forks.entries(name, length)
-    if entries.size > @kept[step.who].size and first_difference(entries, @kept[step.who]) is none {
+    if first_difference(entries, @kept[step.who]) is some(fork) {
+      @spare_only(step.who, fork - 1)
+    } else if entries.size > @kept[step.who].size {
       @kept[step.who] = entries
     }
 
@@ -151,6 +165,23 @@ fn Trial.overhear(edit self, envelope: Envelope) {
   }
 }
 
+// Notes the most that a message may cost its recipient: the range of a proof that it passes on, and
+// if it shows that the two disagree, whatever they hadn't each heard the other endorse.
+fn Trial.weigh(edit self, envelope: Envelope) {
+  (from, to) = (envelope.from, envelope.to)
+  if not @is_present[to] { return }
+  match envelope.message {
+    :gossip(digest) | :reply(digest) => {
+      if digest.fork is some(given) { @spare_only(to, given.agreed) }
+      if first_difference(@forks.entries_of(digest.seen), @kept[to]) is not none {
+        @spare_only(to, min(@heard[to][from], @heard[from][to]))
+      }
+    }
+    :warn(given) => @spare_only(to, given.agreed)
+    :ask(_) | :answer(_) => {}
+  }
+}
+
 fn Trial.endorsed(self, id: WitnessId) -> List<Name> {
   agreed = @simulation.witnesses[id].evidence.held.map(held => held.fork.agreed).min()
   @kept[id].first_items(agreed else 12)
@@ -176,7 +207,11 @@ fn Trial.play_round(edit self) {
   }
 
   var wiretap = copy @simulation.network
-  for envelope in wiretap.arrivals(round) { @overhear(envelope) }
+  for envelope in wiretap.arrivals(round) {
+    @weigh(envelope)
+    @overhear(envelope)
+  }
+
   @endorsable.push(List.filled_by(witness_count, id => {
     if @is_present[id] { min(@kept[id].size, (@fork_held[id] else 13) - 1) } else { none }
   }))
@@ -188,6 +223,7 @@ fn Trial.play_round(edit self) {
     for held in witness.evidence.held {
       fork = @fork_of(held.fork)
       expect held.fork.left.length == held.fork.right.length and held.fork.agreed < fork
+      expect held.fork.agreed >= @spared[id]
       @fork_held[id] = min(fork, @fork_held[id] else fork)
     }
 
@@ -263,10 +299,13 @@ fn Trial.is_at_hand(self, checkpoint: Checkpoint) -> Bool {
 // One witness leaves within the first few rounds, while its first bisections are under way.
 data Departure { wait: Wait, who: Who }
 
-fn Trial.after(departure: Departure, story: Story, weather: Weather) -> Trial {
+fn Story.with_departure(self, departure: Departure) -> Story {
   leaving = Step { wait: departure.wait, who: departure.who, deed: :leave }
-  steps = [leaving] + story.steps.first_items(15)
-  Trial(Story { ..story, steps }, weather, everyone_returns: false)
+  Story { ..self, steps: [leaving] + @steps.first_items(15) }
+}
+
+fn Trial.after(departure: Departure, story: Story, weather: Weather) -> Trial {
+  Trial(story.with_departure(departure), weather, everyone_returns: false)
 }
 
 test "a bisection stays unfinished only if nobody who stays was shown one of its sides" (
@@ -295,6 +334,36 @@ test "nobody who stays goes on endorsing a fork that another who stays can prove
   trial.settle(now => now.present().flat_map(id => now.proofs(id)).all(found => {
     now.present().all(id => now.endorsed(id).size < now.fork_of(found))
   }))
+}
+
+// For 20 rounds before the story, the log shows everyone entries that come before all its forks.
+fn Trial.after_agreeing(departure: Departure, story: Story, weather: Weather) -> Trial {
+  forks = story.forks
+  common = min(forks.second, min(forks.third, forks.fourth)) - 1
+  showing = List.filled_by(witness_count, who => Step { wait: 0, who, deed: :show(:main, common) })
+  pause = List.filled_by(witness_count, who => Step { wait: 4, who, deed: :come_back })
+  Trial(story.with_departure(departure), weather, everyone_returns: false, prelude: showing + pause)
+}
+
+test "nobody ever stops endorsing entries that all had heard each other endorse" (
+  departure: Departure,
+  story: Story,
+  weather: Weather,
+) {
+  var trial = Trial.after_agreeing(departure, story, weather)
+  for _ in 0..20 { trial.play_round() }
+  everyone = trial.present()
+  agreed = everyone
+      .flat_map(id => everyone.filter(other => other != id).map(other => trial.heard[id][other]))
+      .min()
+    else 0
+
+  while trial.simulation.round < trial.last_round + 20 {
+    trial.play_round()
+    for witness in trial.simulation.witnesses {
+      expect witness.corroborated(witness_count).length >= agreed
+    }
+  }
 }
 
 data Glimpse { wait: Wait, who: Who, length: Length?, is_leaving: Bool }

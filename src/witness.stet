@@ -275,6 +275,16 @@ pub fn Witness.receive(edit self, from: WitnessId, message: Message) -> Envelope
     }
   }
 
+  // A disagreement costs none of the entries that the sender has been heard to endorse, and a proof
+  // that's passed on costs none before its range.
+  claim every length: Size {
+    if (old self).evidence.clears(length)
+        and (@has_no_quarrel_with(message) or length <= @heard_from(from))
+        and (message.fork() is not some(given) or length <= given.agreed) {
+      @evidence.clears(length)
+    }
+  }
+
   // The tally counts what this sender has endorsed of this witness's own history, and nothing else.
   claim every other: WitnessId {
     before = (old self).tally.length_of(other)
