@@ -17,13 +17,18 @@ pub spec fn ForkProof.forks_within(self, length: Size) -> Bool {
   length >= @left.length or @left.prefix(length) != @right.prefix(length)
 }
 
-pub fn ForkProof.of(left: Checkpoint, right: Checkpoint) -> ForkProof? {
+// `agreed` is how many entries the two histories are already known to share.
+pub fn ForkProof.of(left: Checkpoint, right: Checkpoint, agreed: Size = 0) -> ForkProof? {
+  proved require agreed == 0 or left.prefix(agreed) == right.prefix(agreed)
+
   claim (result is not none) == (left.length == right.length and left != right)
-  claim if result is some(found) { found.left == left and found.right == right }
+  claim if result is some(found) {
+    found.left == left and found.right == right and found.agreed == agreed
+  }
 
   if left.length != right.length or left == right { return none }
   proof log.whole_prefix(right)
-  ForkProof { left, right, agreed: 0 }
+  ForkProof { left, right, agreed }
 }
 
 pub fn ForkProof.length(self) -> Size { @left.length }

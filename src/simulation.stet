@@ -2,7 +2,7 @@
 // while they run, and it tells them nothing but what the log and the network deliver.
 import random
 import ./evidence { WitnessId }
-import ./log { Checkpoint }
+import ./log { Checkpoint, empty_prefix }
 import ./network { Conditions, Network, Round }
 import ./scenario { Event, Scenario, shows_only }
 import ./tally { Quorum }
@@ -40,7 +40,7 @@ pub type Simulation {
 spec fn fits_its_sender(envelope: Envelope, witnesses: [Witness]) -> Bool {
   sender = witnesses.get(envelope.from) else return false
   digest = envelope.message.digest() else return true
-  digest.endorsed.is_prefix_of(sender.shown.head)
+  digest.endorsed.is_prefix_of(digest.seen) and digest.seen.is_prefix_of(sender.shown.head)
 }
 
 spec fn counts_only_what_was_sent(witness: Witness, network: Network) -> Bool {
@@ -116,6 +116,7 @@ fn Simulation.apply_events(edit self) {
 
 fn Simulation.deliver(edit self, now: Round) {
   for envelope in @network.arrivals(now) {
+    proof senders_never_change_sides(self, envelope)
     if not @is_present[envelope.to] {
       @missed += 1
     } else if @witnesses[envelope.to].receive(envelope.from, envelope.message) is some(response) {
@@ -147,6 +148,21 @@ spec fn Simulation.has_endorsed(self, witness: Witness, checkpoint: Checkpoint) 
 // How many different witnesses have endorsed the checkpoint by now, whoever has heard of it.
 pub spec fn Simulation.endorsers(self, checkpoint: Checkpoint) -> Int {
   @witnesses.count(witness => @has_endorsed(witness, checkpoint))
+}
+
+// However late a message arrives, it fits all that any witness has heard its sender endorse.
+proof fn senders_never_change_sides(simulation: Simulation, envelope: Envelope) {
+  require simulation.network.posted.has(envelope)
+  claim every witness in simulation.witnesses {
+    envelope.message.digest() is not some(digest) or witness.could_hear(envelope.from, digest)
+  }
+
+  prove every witness in simulation.witnesses {
+    witness.shown.head.prefix(witness.heard_from(envelope.from))
+      .is_prefix_of(simulation.witnesses[envelope.from].shown.head)
+  } by {
+    empty_prefix(witness.shown.head, simulation.witnesses[envelope.from].shown.head)
+  }
 }
 
 // A quorum in a witness's tally is a real one.

@@ -16,7 +16,7 @@ pub type Tally { longest: Map<WitnessId, Size> }
 
 pub fn Tally.new() -> Tally { Tally { longest: Map() } }
 
-pub spec fn Tally.length_of(self, witness: WitnessId) -> Size { @longest.get(witness) else 0 }
+pub fn Tally.length_of(self, witness: WitnessId) -> Size { @longest.get(witness) else 0 }
 
 // How many different witnesses have endorsed at least this many entries.
 pub spec fn Tally.backers(self, length: Size) -> Int {

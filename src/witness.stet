@@ -113,6 +113,14 @@ spec fn Witness.has_no_quarrel_with(self, message: Message) -> Bool {
   message.digest() is not some(digest) or @is_consistent_with(digest.seen)
 }
 
+// Whether the digest, and all that the witness has heard `from` endorse, are parts of one history.
+// A witness can't check this. It relies on it because only the log lies.
+pub spec fn Witness.could_hear(self, from: WitnessId, digest: Digest) -> Bool {
+  heard = @shown.head.prefix(@heard_from(from))
+  digest.endorsed.is_prefix_of(digest.seen)
+    and (heard.is_prefix_of(digest.seen) or digest.seen.is_prefix_of(heard))
+}
+
 // How many of the witness's entries a message shows that its sender endorses.
 spec fn Witness.credit(self, from: WitnessId, message: Message) -> Size {
   digest = message.digest() else return 0
@@ -232,6 +240,8 @@ pub fn Witness.tick(edit self, partner: WitnessId) -> List<Envelope> {
 
 // Returns the response, if the message calls for one.
 pub fn Witness.receive(edit self, from: WitnessId, message: Message) -> Envelope? {
+  proved require message.digest() is not some(digest) or @could_hear(from, digest)
+
   claim if result is some(response) { @may_post(response) and response.to == from }
 
   // Gossip gets the witness's endorsement in reply, as far as its sender can check it.
@@ -312,12 +322,17 @@ pub fn Witness.receive(edit self, from: WitnessId, message: Message) -> Envelope
 }
 
 fn Witness.compare(edit self, from: WitnessId, digest: Digest) {
+  proved require @could_hear(from, digest)
+
   if digest.fork is some(given) { @evidence.hold(given, from, @shown) }
   if from != @id and @shown.has(digest.endorsed) { @tally.record(from, digest.endorsed.length) }
 
   // A longer checkpoint can't be judged here. Its sender will judge ours.
   if digest.seen.length > @shown.head.length { return }
-  found = ForkProof.of(@shown.checkpoint(digest.seen.length), digest.seen) else return
+
+  // The sender never changes sides, so its history still has what it was heard to endorse of ours.
+  agreed = @tally.length_of(from)
+  found = ForkProof.of(@shown.checkpoint(digest.seen.length), digest.seen, agreed) else return
   if digest.fork is some(given) and given.supersedes(found) { return }
   @evidence.hold(found, from, @shown)
 }

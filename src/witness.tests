@@ -230,7 +230,8 @@ test "one message places a fork after what was agreed, for its recipient and tho
   expect witnesses[0].evidence.held.map(held => (held.fork.agreed, held.fork.length()))
     == [(60, 100)]
 
-  // The third has never heard from the others, and may be on either side.
+  // The sender is gone. The third has never heard from the others, and may be on either side.
+  witnesses[1] = Witness.new(1)
   take_turn(edit witnesses, 0, 2)
   expect witnesses[2].evidence.best() == witnesses[0].evidence.best()
   take_turn(edit witnesses, 2, 0)
