@@ -253,3 +253,18 @@ test "what was agreed with one witness says nothing about a fork with another" {
   for envelope in witnesses[2].tick(0) { _ = witnesses[0].receive(2, envelope.message) }
   expect witnesses[0].endorsed().length == 0
 }
+
+test "a bisection that skipped agreed entries can finish a wider one after its source has left" {
+  agreed = honest().shortened(each(1, 64, 70, 83, 89))
+  var witnesses = witnesses_shown([agreed, agreed, honest()])
+  talk(edit witnesses, 0, 1)
+  witnesses[0].see(honest())
+  witnesses[1].see(forked_at(90))
+  for envelope in witnesses[1].tick(2) { _ = witnesses[2].receive(1, envelope.message) }
+  talk(edit witnesses, 0, 1)
+  expect witnesses[2].endorsed().length == 0
+
+  witnesses[1] = Witness.new(1)
+  talk(edit witnesses, 0, 2)
+  for id in [0, 2] { expect witnesses[id].endorsed() == honest().checkpoint(89) }
+}
