@@ -268,3 +268,38 @@ test "a bisection that skipped agreed entries can finish a wider one after its s
   talk(edit witnesses, 0, 2)
   for id in [0, 2] { expect witnesses[id].endorsed() == honest().checkpoint(89) }
 }
+
+type Entry = Int where 1 <= it <= 100
+type Turns = Int where 0 <= it <= 8
+
+test "whatever each had agreed with a witness who has left, two get as far as either did" (
+  fork: Entry,
+  agreed: [Entry; 2],
+  turns: [Turns; 2],
+) {
+  var witnesses = witnesses_shown([History.empty(), History.empty(), forked_at(fork)])
+  for id in 0..2 {
+    witnesses[id].see(honest().shortened(agreed[id] % fork))
+    take_turn(edit witnesses, id, 2)
+    witnesses[id].see(honest())
+  }
+
+  // Each hears of the fork, and then bisects for a while on its own.
+  gossip = witnesses[2].tick(0)[0].message
+  for id in 0..2 {
+    _ = witnesses[id].receive(2, gossip)
+    for _ in 0..turns[id] {
+      for envelope in witnesses[id].tick(2) {
+        if envelope.message is :ask(_)
+            and witnesses[2].receive(id, envelope.message) is some(reply) {
+          _ = witnesses[id].receive(2, reply.message)
+        }
+      }
+    }
+  }
+
+  witnesses[2] = Witness.new(2)
+  furthest = max(witnesses[0].endorsed().length, witnesses[1].endorsed().length)
+  talk(edit witnesses, 0, 1)
+  for id in 0..2 { expect furthest <= witnesses[id].endorsed().length < fork }
+}
