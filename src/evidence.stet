@@ -1,6 +1,6 @@
 // The proofs that one witness holds, and the answers that it has collected to narrow them.
 import ./fork { ForkProof }
-import ./log { Answer, History, Question }
+import ./log { Answer, Checkpoint, History, Question }
 
 // A witness's position in the list of all witnesses.
 pub type WitnessId = Size
@@ -15,11 +15,15 @@ pub type Evidence {
   // These are kept after they're used. They narrow a stale copy of a proof at once, and they let
   // others finish the same bisection after the witness who gave them has left.
   answers: Map<Question, Answer> = Map(),
+  // The entries that the far side of a bisection is known to begin with. A bisection that starts
+  // after agreed entries never asks about them, so these stand in for the answers that it skipped.
+  starts: Map<Checkpoint, History> = Map(),
   // Histories that the log showed the witness, and that contradict its own. It may be the only one
   // left who can answer about them.
   rivals: List<History> = [],
 }
   claim every question, answer in @answers { answer.question == question }
+  claim every whole, start in @starts { start.head.is_prefix_of(whole) }
 
 pub fn Evidence.new() -> Evidence {
   claim result.held.is_empty()
@@ -86,6 +90,7 @@ pub fn Evidence.answer(self, question: Question, own: History) -> Answer? {
 
   own.answer(question)
     else @answers.get(question)
+    else @starts.get(question.whole)?.answer_as_start(question)
     else @rivals.first_where(rival => rival.has(question.whole))?.answer(question)
 }
 
@@ -97,10 +102,22 @@ pub fn Evidence.keep_rival(edit self, history: History) {
   @rivals.push(history)
 }
 
-pub fn Evidence.learn(edit self, answer: Answer) {
+pub fn Evidence.learn(edit self, answer: Answer, own: History) {
   claim @held == old @held
 
   @answers[answer.question] = answer
+  whole = answer.question.whole
+  for start in @held.filter_map(each => each.fork.start_of(whole, own)) {
+    @keep_start(whole, start)
+    if start.head.length <= answer.prefix.length { @keep_start(answer.prefix, start) }
+  }
+}
+
+fn Evidence.keep_start(edit self, whole: Checkpoint, start: History) {
+  proved require start.head.is_prefix_of(whole)
+
+  known = @starts.get(whole)?.head.length else 0
+  if start.head.length > known { @starts[whole] = start }
 }
 
 // Narrows a proof as far as can be done without asking, and keeps it unless it adds nothing.

@@ -3,7 +3,7 @@ import ./samples { exact_proof, forked_at, honest, wide_proof }
 // Answers every question that `other` can, until the bisection goes no further.
 fn Evidence.interview(edit self, own: History, other: History) {
   while @open_questions(own).filter_map(((question, _)) => other.answer(question)) is [answer, ..] {
-    @learn(answer)
+    @learn(answer, own)
     @review(own)
   }
 }
@@ -98,7 +98,7 @@ test "bisections of one fork merge, though they began at different lengths" {
   }
 
   for (question, _) in copy evidence.open_questions(honest()) {
-    evidence.learn(forked_at(20).answer(question) else panic("it has that history"))
+    evidence.learn(forked_at(20).answer(question) else panic("it has that history"), honest())
   }
 
   evidence.review(honest())

@@ -7,7 +7,9 @@ pub type ForkProof {
   pub readonly left: Checkpoint,
   pub readonly right: Checkpoint,
   pub readonly agreed: Size,
+  skipped: Size,  // what `agreed` was when the bisection began, so nobody asked about these entries
 }
+  claim @skipped <= @agreed
   claim @left.length == @right.length and @left != @right
   claim @agreed < @left.length and @left.prefix(@agreed) == @right.prefix(@agreed)
 
@@ -28,7 +30,7 @@ pub fn ForkProof.of(left: Checkpoint, right: Checkpoint, agreed: Size = 0) -> Fo
 
   if left.length != right.length or left == right { return none }
   proof log.whole_prefix(right)
-  ForkProof { left, right, agreed }
+  ForkProof { left, right, agreed, skipped: agreed }
 }
 
 pub fn ForkProof.length(self) -> Size { @left.length }
@@ -59,6 +61,14 @@ pub fn ForkProof.supersedes(self, other: ForkProof) -> Bool {
     or (@left == other.right and @right == other.left)
   is_no_later = is_same_pair or @length() <= other.agreed + 1
   is_no_later and @rank() <= other.rank()
+}
+
+// The skipped entries that `side` begins with, if it's one side and `own` has the other.
+pub fn ForkProof.start_of(self, side: Checkpoint, own: History) -> History? {
+  claim if result is some(start) { start.head.is_prefix_of(side) }
+
+  is_opposite = (side == @left and own.has(@right)) or (side == @right and own.has(@left))
+  if is_opposite { own.shortened(@skipped) } else { none }
 }
 
 // What the next step of bisection needs to know about the left side, and about the right.

@@ -118,3 +118,14 @@ pub fn History.answer(self, question: Question) -> Answer? {
   if question.length > question.whole.length or not @has(question.whole) { return none }
   Answer { question, prefix: @checkpoint(question.length) }
 }
+
+// Answers about a history that's known to begin with this one, as far as this one goes.
+pub fn History.answer_as_start(self, question: Question) -> Answer? {
+  proved require @head.is_prefix_of(question.whole)
+
+  claim (result is not none) == (question.length <= @head.length)
+  claim if result is some(answer) { answer.question == question }
+
+  if question.length > @head.length { return none }
+  Answer { question, prefix: @checkpoint(question.length) }
+}
