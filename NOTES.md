@@ -1,44 +1,46 @@
 # Notes
 
 ## Open questions about the spec
-- **Where is "the fork" while a proof is still being narrowed?** Two different checkpoints of
-  length 1000 only say that the fork is somewhere in entries 1 to 1000. We take the safe reading:
-  the witness endorses only as far as the two are known to agree. If everyone who could answer has
-  left for good, it stays that way. Such a proof spreads even when an exact one is known, since its
-  fork may be earlier. The price is that one unanswerable proof can stop all endorsing, though it may
-  only be of the known fork again. Should the witnesses give up on it in the end?
-- **Does each of several forks need its own proof?** We take it that the earliest is enough, since
-  nothing is endorsed beyond it. A proof is dropped once another, which is shorter or at least as
-  narrow, is known to show a fork that's no later.
-- **Should an absent witness's unfinished proof hold the report back?** We take it that it does only
-  if it's the best proof. Otherwise anyone who left partway through a bisection would wipe out what
-  the others went on to establish. So a history's row can pass a fork that only such a proof shows.
-- **What does "corroborated" mean?** We take it to mean that a witness has heard a quorum of
-  witnesses, itself included, endorse that prefix. The quorum is a majority unless the user says.
-- **Can a witness lie?** We take it that only the log does. Witnesses are honest, but may be absent.
+None.
 
 ## Rules that must always hold
 1. A witness that is merely behind is never treated as evidence of a fork.
 2. Every proof shows two different checkpoints for the same length.
 3. A witness that has been given a proof never again endorses anything at or beyond its fork.
-4. When a proof names one entry, that is the first entry where its two histories differ.
+4. A proof's range always contains the first entry where its two histories differ. So when it names
+   one entry, that's the one.
 5. Nothing is called corroborated, in a witness's row or a history's, unless a quorum of different
    witnesses has endorsed it by then. With the default quorum, two sides of a fork never both are.
 6. If witnesses who were shown different histories stay and can sometimes reach each other, everyone
    who stays ends up with a proof. None of them goes on endorsing a fork that another can prove.
 7. A witness's best proof never gets worse, and a bisection is finished if witnesses who stay were
    shown both of its sides.
+8. A disagreement that two witnesses find between them never costs anyone the entries that those two
+   had already heard each other endorse.
 
 ## Other rules that a user would notice
+- Only the log lies. Witnesses are honest, but may be absent.
+- A witness never gives up on a proof that nobody can narrow. It endorses only as far as the two
+  sides are known to agree. Such a proof spreads even when an exact one is known, since its fork may
+  be earlier.
+- A proof of the earliest fork is enough. A proof is dropped once another, which is shorter or at
+  least as narrow, is known to show a fork that's no later.
+- Corroborated means endorsed by a quorum, which is a majority by default.
+- A proof's range starts after all that its finder has heard the other witness endorse, up to and
+  including the message that shows the disagreement. The other needn't have heard anything in return.
+  What a third witness endorsed doesn't count.
 - An absent witness sends nothing, and misses both messages and whatever the log shows it then. It
   remembers what it knew, and the report includes that.
 - A witness that's shown less than before keeps what it had. One that's shown a contradicting
   history endorses only the first, and holds a proof of the fork. It answers questions about both.
 - An endorsement that has been heard goes on counting after its witness leaves or endorses less. A
   witness only counts those that it hears first-hand, and that are no longer than its own history.
+  That goes for where a range starts, as well as for a quorum.
 - A history's row has the most of it that any witness found a quorum for, but stops before the fork
   that the report shows, and before any that a present witness is still narrowing. So two histories
   are both corroborated as far as they're the same, even if nobody was shown one of them.
+- An absent witness's unfinished proof holds the history rows back only if it's the best proof. So a
+  row can pass a fork that only such a proof shows.
 - The report shows the shortest proof that anyone holds, and of those the narrowest. Someone may have
   reached a narrower range in a longer proof. "And 1 more unfinished" in a witness's row is a wide
   proof whose fork may be earlier, and which holds that witness's endorsement back.
