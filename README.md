@@ -57,10 +57,16 @@ rounds count from 1, up to 2^56, and a line without `at` happens in round 1.
 
 ## How it works
 Each round, a witness sends a random partner its checkpoint, its endorsement and its best proof, and
-gets a reply. Two checkpoints of one length that differ are already a proof, but a *wide* one: the
-fork could be at any entry up to that length. Its holder asks about shorter prefixes, again each
-round until it's answered, and meanwhile endorses only as far as the two sides are known to agree.
-If a wide proof holds it back further than its best one does, it sends its partner that one too.
+gets a reply. Two checkpoints of one length that differ are already a proof. A witness never changes
+sides, so the fork is after the entries that the two had heard each other endorse. If that leaves more
+than one entry, the proof is *wide*. Its holder asks about shorter prefixes, again each round until
+it's answered, and meanwhile endorses only as far as the two sides are known to agree. If a wide
+proof holds it back further than its best one does, it sends its partner that one too.
+
+Where two witnesses have heard each other endorse nothing, their range may start at entry 1. If
+nobody who stays can narrow it, one such proof stops all endorsing, whatever the others had agreed.
+When the log itself shows a witness a history that contradicts its own, the fork is where those two
+differ, even among entries that everyone had endorsed.
 
 The witness's rules are in src/witness.stet, over src/evidence.stet, src/fork.stet and
 src/tally.stet. src/log.stet keeps a witness from forging a checkpoint or looking inside one.
@@ -75,9 +81,12 @@ Three kinds of scenario are slow:
 - A very late event, since every round before it is played. One in round 2^56 is never reached.
 
 ## What's proved
-These hold for one witness, whatever messages it gets, and in whatever order.
+These hold for one witness, whatever messages it gets, and in whatever order, so long as each sender
+keeps to one history. That every sender in a run does so is proved too.
 - Every proof has two different checkpoints of the same length, which can't both come from one
-  history. If it names one entry, that's the first where its two histories differ.
+  history. Its range contains the first entry where its two histories differ.
+- Finding that it disagrees with another witness never costs a witness the entries that it has heard
+  that one endorse. A proof that it's passed costs it nothing before that proof's range.
 - A checkpoint that's only behind or ahead of a witness's own never gives it a proof.
 - Once a witness has received a proof, or gossip that differs from its own checkpoint of that
   length, it never again endorses or counts as corroborated anything at or beyond that fork, even if
@@ -96,6 +105,9 @@ These hold for one witness, whatever messages it gets, and in whatever order.
 These hold for a whole run, whatever the scenario, the losses and the delays, and whenever it stops.
 - If all that the log shows is part of one history, no witness ever holds a proof, and no fork is
   reported.
+- Once all the witnesses endorse the same entries and have heard each other do so, with no proof yet
+  sent that puts them in doubt, they all endorse them for good, unless the log shows one of them a
+  history that contradicts those entries.
 - Whatever a witness counts as corroborated, and the length that's worked out for each history's
   row, has been endorsed by a quorum of different witnesses. Each of them has sent that endorsement
   by then, or endorses it still.
@@ -116,7 +128,8 @@ take as given that witnesses are honest, and that checkpoints are equal just whe
   bisections finish unless none of them was shown one of the sides. If all come back, each has the
   earliest fork's exact entry, and is corroborated as far as it can be. These have five witnesses and
   four histories of 12 entries, and larger cases are tested by example.
-- That a witness answers about a history that contradicts its own.
+- That a witness answers about a history that contradicts its own, and about the agreed entries that
+  its bisection skipped, so that a wider one can finish after its source has left.
 - That the default number of rounds is enough. It makes a miss unlikely, and not impossible.
 - That events happen in their round, and that an absent witness neither sends nor hears anything.
 - That the report prints the right values in the right places. Its verdict and both tables are
