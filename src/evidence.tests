@@ -64,6 +64,19 @@ test "a wide proof doesn't displace an exact one of its own length, whichever ca
   expect evidence.safe_length(100) == 0
 }
 
+test "a wide proof doesn't displace one that begins at its last entry, and can finish it" {
+  var evidence = Evidence.new()
+  after_agreed = ForkProof.of(honest().head, forked_at(64).head, 63) else panic("they differ")
+  evidence.hold(after_agreed, 1, honest())
+  evidence.hold(wide_proof(honest().shortened(64), forked_at(64).shortened(64)), 2, honest())
+  expect evidence.held.size == 2
+
+  question = Question { whole: forked_at(64).head, length: 64 }
+  evidence.learn(forked_at(64).answer(question) else panic("it has that history"), honest())
+  evidence.review(honest())
+  expect evidence.held.size == 1 and evidence.safe_length(100) == 63
+}
+
 test "a proof is held once, whichever way round it comes" {
   var evidence = Evidence.new()
   evidence.hold(wide_proof(honest(), forked_at(70)), 1, honest())

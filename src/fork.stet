@@ -59,7 +59,10 @@ pub fn ForkProof.supersedes(self, other: ForkProof) -> Bool {
 
   is_same_pair = (@left == other.left and @right == other.right)
     or (@left == other.right and @right == other.left)
-  is_no_later = is_same_pair or @length() <= other.agreed + 1
+
+  // A wide proof that ends where the other's range begins may be of the same fork, and then the
+  // other can finish it.
+  is_no_later = is_same_pair or @length() <= other.agreed + Int(@is_exact())
   is_no_later and @rank() <= other.rank()
 }
 

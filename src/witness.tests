@@ -272,11 +272,7 @@ test "a bisection that skipped agreed entries can finish a wider one after its s
 type Entry = Int where 1 <= it <= 100
 type Turns = Int where 0 <= it <= 8
 
-test "whatever each had agreed with a witness who has left, two get as far as either did" (
-  fork: Entry,
-  agreed: [Entry; 2],
-  turns: [Turns; 2],
-) {
+fn expect_no_progress_lost(fork: Entry, agreed: [Entry; 2], turns: [Turns; 2]) {
   var witnesses = witnesses_shown([History.empty(), History.empty(), forked_at(fork)])
   for id in 0..2 {
     witnesses[id].see(honest().shortened(agreed[id] % fork))
@@ -302,4 +298,17 @@ test "whatever each had agreed with a witness who has left, two get as far as ei
   furthest = max(witnesses[0].endorsed().length, witnesses[1].endorsed().length)
   talk(edit witnesses, 0, 1)
   for id in 0..2 { expect furthest <= witnesses[id].endorsed().length < fork }
+}
+
+test "whatever each had agreed with a witness who has left, two get as far as either did" (
+  fork: Entry,
+  agreed: [Entry; 2],
+  turns: [Turns; 2],
+) {
+  expect_no_progress_lost(fork, agreed, turns)
+}
+
+test "no progress is lost when the fork comes straight after what one of them had agreed" {
+  expect_no_progress_lost(10, [1, 9], [6, 0])
+  expect_no_progress_lost(2, [6, 1], [0, 6])
 }
