@@ -102,15 +102,12 @@ pub fn Evidence.keep_rival(edit self, history: History) {
   @rivals.push(history)
 }
 
-pub fn Evidence.learn(edit self, answer: Answer, own: History) {
+pub fn Evidence.learn(edit self, answer: Answer) {
   claim @held == old @held
 
   @answers[answer.question] = answer
-  whole = answer.question.whole
-  for start in @held.filter_map(each => each.fork.start_of(whole, own)) {
-    @keep_start(whole, start)
-    if start.head.length <= answer.prefix.length { @keep_start(answer.prefix, start) }
-  }
+  start = @starts.get(answer.question.whole) else return
+  if start.head.length <= answer.prefix.length { @keep_start(answer.prefix, start) }
 }
 
 fn Evidence.keep_start(edit self, whole: Checkpoint, start: History) {
@@ -141,6 +138,7 @@ pub fn Evidence.hold(edit self, found: ForkProof, source: WitnessId, own: Histor
   if @held.any(each => each.fork.supersedes(narrowed)) { return }
   @held.retain(each => not narrowed.supersedes(each.fork))
   @held.push(Held { fork: narrowed, source })
+  if narrowed.far_side(own) is some((whole, start)) { @keep_start(whole, start) }
 }
 
 // Narrows every proof by what has been learned since it was taken.

@@ -3,7 +3,7 @@ import ./samples { exact_proof, forked_at, honest, wide_proof }
 // Answers every question that `other` can, until the bisection goes no further.
 fn Evidence.interview(edit self, own: History, other: History) {
   while @open_questions(own).filter_map(((question, _)) => other.answer(question)) is [answer, ..] {
-    @learn(answer, own)
+    @learn(answer)
     @review(own)
   }
 }
@@ -72,7 +72,7 @@ test "a wide proof doesn't displace one that begins at its last entry, and can f
   expect evidence.held.size == 2
 
   question = Question { whole: forked_at(64).head, length: 64 }
-  evidence.learn(forked_at(64).answer(question) else panic("it has that history"), honest())
+  evidence.learn(forked_at(64).answer(question) else panic("it has that history"))
   evidence.review(honest())
   expect evidence.held.size == 1 and evidence.safe_length(100) == 63
 }
@@ -111,7 +111,7 @@ test "bisections of one fork merge, though they began at different lengths" {
   }
 
   for (question, _) in copy evidence.open_questions(honest()) {
-    evidence.learn(forked_at(20).answer(question) else panic("it has that history"), honest())
+    evidence.learn(forked_at(20).answer(question) else panic("it has that history"))
   }
 
   evidence.review(honest())

@@ -66,12 +66,14 @@ pub fn ForkProof.supersedes(self, other: ForkProof) -> Bool {
   is_no_later and @rank() <= other.rank()
 }
 
-// The skipped entries that `side` begins with, if it's one side and `own` has the other.
-pub fn ForkProof.start_of(self, side: Checkpoint, own: History) -> History? {
-  claim if result is some(start) { start.head.is_prefix_of(side) }
+// If `own` has one side of a bisection that's under way and skipped some entries, returns the other
+// side and those entries.
+pub fn ForkProof.far_side(self, own: History) -> (Checkpoint, History)? {
+  claim if result is some((side, start)) { start.head.is_prefix_of(side) }
 
-  is_opposite = (side == @left and own.has(@right)) or (side == @right and own.has(@left))
-  if is_opposite { own.shortened(@skipped) } else { none }
+  if @skipped == 0 or @is_exact() { return none }
+  if own.has(@left) { return (@right, own.shortened(@skipped)) }
+  if own.has(@right) { (@left, own.shortened(@skipped)) } else { none }
 }
 
 // What the next step of bisection needs to know about the left side, and about the right.

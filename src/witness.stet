@@ -315,7 +315,7 @@ pub fn Witness.receive(edit self, from: WitnessId, message: Message) -> Envelope
     :reply(digest) => @compare(from, digest)
     :warn(found) => @evidence.hold(found, from, @shown)
     :ask(question) => return @envelope(from, :answer(try @evidence.answer(question, @shown)))
-    :answer(answer) => @evidence.learn(answer, @shown)
+    :answer(answer) => @evidence.learn(answer)
   }
 
   none
