@@ -58,10 +58,10 @@ rounds count from 1, up to 2^56, and a line without `at` happens in round 1.
 ## How it works
 Each round, a witness sends a random partner its checkpoint, its endorsement and its best proof, and
 gets a reply. Two checkpoints of one length that differ are already a proof. A witness never changes
-sides, so the fork is after the entries that the two had heard each other endorse. If that leaves more
-than one entry, the proof is *wide*. Its holder asks about shorter prefixes, again each round until
-it's answered, and meanwhile endorses only as far as the two sides are known to agree. If a wide
-proof holds it back further than its best one does, it sends its partner that one too.
+sides, so the fork is after the entries that the two had heard each other endorse. If that leaves
+more than one entry, the proof is *wide*. Its holder asks about shorter prefixes, again each round
+until it's answered, and meanwhile endorses only as far as the two sides are known to agree. If a
+wide proof holds it back further than its best one does, it sends its partner that one too.
 
 Where two witnesses have heard each other endorse nothing, their range may start at entry 1. If
 nobody who stays can narrow it, one such proof stops all endorsing, whatever the others had agreed.
@@ -75,7 +75,8 @@ With two histories of 2^56 entries, 1,000 witnesses take about 12 seconds, and 5
 minutes and 1.6 GB. Most of that is waiting for the last endorsements, which `--rounds` can cut short.
 Three kinds of scenario are slow:
 - A log with many faces that all fork early, since each pair is bisected separately. 100 witnesses
-  who each saw their own take 8 seconds, and 1,000 take two minutes and 1.8 GB.
+  who each saw their own take 8 seconds, and 1,000 take two minutes and 1.8 GB. The 100 take half as
+  long again if they had first agreed on prefixes of different lengths.
 - A long chain of histories that each fork from the last. 2,000 take 2 seconds, and 8,000 take half a
   minute and 2.4 GB.
 - A very late event, since every round before it is played. One in round 2^56 is never reached.
