@@ -12,11 +12,18 @@ None.
 5. Nothing is called corroborated, in a witness's row or a history's, unless a quorum of different
    witnesses has endorsed it by then. With the default quorum, two sides of a fork never both are.
 6. If witnesses who were shown different histories stay and can sometimes reach each other, everyone
-   who stays ends up with a proof. None of them goes on endorsing a fork that another can prove.
-7. A witness's best proof never gets worse, and a bisection is finished if witnesses who stay were
-   shown both of its sides.
+   who stays in their group ends up with a proof. None of them goes on endorsing a fork that another
+   in that group can prove.
+7. A witness's best proof never gets worse, and a bisection is finished if witnesses who stay in its
+   holder's group were shown both of its sides.
 8. A disagreement that two witnesses find between them never costs anyone the entries that those two
    had already heard each other endorse.
+9. No message reaches a witness who was in a different group from its sender when it was sent, or is
+   when it's due.
+10. The exposure agrees with the reports that the same run prints when stopped after each round, and
+    asking for it changes nothing else. The verdict and the exit code come only from what witnesses
+    proved.
+11. Groups and the exposure change nothing in a run that doesn't use them, seed for seed.
 
 ## Other rules that a user would notice
 - Only the log lies. Witnesses are honest, but may be absent.
@@ -48,5 +55,19 @@ None.
   a fork.
 - The events of one round happen in the order written, before its messages arrive. Events after
   `--rounds` don't happen.
+- Each `isolate` line makes a new group, even if it names the same witnesses as an earlier one.
+  `isolate` and `rejoin` move absent witnesses too, who stay absent.
+- Witnesses aren't told about groups, and pick partners among everyone. An isolated witness is still
+  present: the log reaches it, the quorum is the same, and its proofs hold the history rows back.
+- A message counts as at most one of lost, blocked and missed, in that order. It's counted as blocked
+  when it's sent, or else when it's due. A separation that's over by then doesn't stop it.
+- The report counts blocked messages if the scenario has an `isolate` line, even one that comes after
+  `--rounds`. A witness that's both absent and isolated is only marked "(absent)".
+- The exposure's entry comes from all that the log showed in the whole run, so a longer run may name
+  an earlier one. What an absent witness missed wasn't shown, but a history that a witness rejected
+  was.
+- A witness is judged for exposure at the end of every round, present or not, and even before the
+  entry's second side was shown. A proof of any fork counts as a warning, so a witness that knows
+  only of a later fork can be both warned and exposed.
 - A name can't have a space, `@`, `#` or a control character in it. A history has to fork from
   another at an entry that both have. Two that are declared without `forks` differ from entry 1.
