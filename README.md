@@ -53,7 +53,14 @@ rounds count from 1, up to 2^56, and a line without `at` happens in round 1.
     show main@400 to cat                 # just the first 400 entries
     at 5 leave bob
     at 10 show evil to cat
+    at 20 isolate bob cat                # into a new group of their own
+    at 50 rejoin cat                     # back to the main group
     at 80 return bob
+
+Everyone starts in one main group. A message that isn't lost is *blocked* if its sender and recipient
+are in different groups when it's sent, or when it's due. The log still reaches every group. The
+report marks those who end outside the main group with "(isolated)", and if the scenario has an
+`isolate` line, it counts the blocked messages.
 
 ## How it works
 Each round, a witness sends a random partner its checkpoint, its endorsement and its best proof, and

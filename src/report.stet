@@ -1,6 +1,7 @@
 // What the command prints. Proofs and endorsements are taken only from the witnesses. The scenario
 // gives the names, and how much of each history a witness's finding covers.
 import unicode
+import ./evidence { WitnessId }
 import ./fork { ForkProof }
 import ./log { Checkpoint, History, empty_prefix }
 import ./scenario { Scenario }
@@ -60,7 +61,7 @@ pub fn render(scenario: Scenario, simulation: Simulation, quorum: Quorum) -> Tex
   var witness_rows: List<List<Text>> = [["witness", "shown", "endorses", "corroborated", "proof"]]
   for id, witness in witnesses {
     witness_rows.push([
-      scenario.witnesses[id] + if simulation.is_present[id] { "" } else { " (absent)" },
+      scenario.witnesses[id] + whereabouts(simulation, id),
       "{witness.shown.head}",
       "{witness.endorsed()}",
       "{corroborated[id]}",
@@ -72,10 +73,15 @@ pub fn render(scenario: Scenario, simulation: Simulation, quorum: Quorum) -> Tex
     verdict(best_proof(witnesses), undisputed),
     unicode.format_table(history_rows, [:left, :right, :right]),
     unicode.format_table(witness_rows, []),
-    statistics(simulation, quorum),
+    statistics(scenario, simulation, quorum),
   ]
 
   sections.join("\n")
+}
+
+fn whereabouts(simulation: Simulation, id: WitnessId) -> Str {
+  if not simulation.is_present[id] { return " (absent)" }
+  if simulation.network.group_of(id) is none { "" } else { " (isolated)" }
 }
 
 // Returns the most of `history` that any witness has found a quorum for. `corroborated` has each
@@ -222,9 +228,11 @@ fn describe_proofs(witness: Witness) -> Text? {
   if others == 0 { best } else { "{best}, and {others} more unfinished" }
 }
 
-fn statistics(simulation: Simulation, quorum: Quorum) -> Text {
+fn statistics(scenario: Scenario, simulation: Simulation, quorum: Quorum) -> Text {
   network = simulation.network
+  has_groups = scenario.events.any(event => event.action is :isolate(_))
+  blocked: Text = if has_groups { ", {network.blocked.with_commas()} blocked" } else { "" }
   "{simulation.round.with_noun("round")}, with a quorum of {quorum}. "
     + "{network.sent.with_noun("message")} sent, {network.lost.with_commas()} lost, "
-    + "{simulation.missed.with_commas()} missed by absent witnesses.\n"
+    + "{simulation.missed.with_commas()} missed by absent witnesses{blocked}.\n"
 }

@@ -1,10 +1,10 @@
-// Reads the story of a run: who the witnesses are, what the log shows them, and who is away when.
-// README.md describes the format.
+// Reads the story of a run: who the witnesses are, what the log shows them, and who is away or
+// cut off when. README.md describes the format.
 import ./evidence { WitnessId }
 import ./log { Checkpoint, History }
-import ./network { Round }
+import ./network { Group, Round }
 
-pub type Action = show(History) | leave | come_back
+pub type Action = show(History) | leave | come_back | isolate(Group) | rejoin
 pub data Event { round: Round, witness: WitnessId, action: Action }
 
 // The events are in order of round, and then in the order in which they were written.
@@ -34,6 +34,7 @@ type Parser {
   witnesses: Map<Text, WitnessId> = Map(),
   histories: Map<Text, History> = Map(),
   events: List<Event> = [],
+  group_count: Size = 0,
 }
 
 pub fn parse(text: Str) -> Scenario {
@@ -96,6 +97,8 @@ fn Parser.add_events(edit self, round: Round, words: [Str]) {
     ["show", label, "to", _, ..] => (Action.show(@labeled_history(label)), words[3..])
     ["leave", _, ..] => (Action.leave, words[1..])
     ["return", _, ..] => (Action.come_back, words[1..])
+    ["isolate", _, ..] => (Action.isolate(@new_group()), words[1..])
+    ["rejoin", _, ..] => (Action.rejoin, words[1..])
     else => fail Mistake { reason: "expected {expected_form(words[0])}" }
   }
 
@@ -105,14 +108,21 @@ fn Parser.add_events(edit self, round: Round, words: [Str]) {
   }
 }
 
+fn Parser.new_group(edit self) -> Group {
+  @group_count += 1
+  @group_count
+}
+
 table expected_form(first_word: Str) -> Str {
   "witnesses" => "`witnesses NAME...` on a line of its own"
   "history"   => "`history NAME LENGTH [forks NAME at ENTRY]` on a line of its own"
   "show"      => "`show HISTORY[@LENGTH] to WITNESS...`"
   "leave"     => "`leave WITNESS...`"
   "return"    => "`return WITNESS...`"
-  "at"        => "`at ROUND` and then show, leave or return"
-  else        => "witnesses, history, show, leave, return or at"
+  "isolate"   => "`isolate WITNESS...`"
+  "rejoin"    => "`rejoin WITNESS...`"
+  "at"        => "`at ROUND` and then show, leave, return, isolate or rejoin"
+  else        => "witnesses, history, show, leave, return, isolate, rejoin or at"
 }
 
 fn Parser.history(self, name: Str) -> History {

@@ -25,6 +25,16 @@ test "every kind of line is read, and events are put in order" {
   ]
 }
 
+test "each isolate line makes a group of its own" {
+  scenario = parse("witnesses ann bob\nat 9 isolate bob\nisolate ann bob\nat 5 rejoin bob")
+  expect scenario.events == [
+    Event { round: 1, witness: 0, action: :isolate(2) },
+    Event { round: 1, witness: 1, action: :isolate(2) },
+    Event { round: 5, witness: 1, action: :rejoin },
+    Event { round: 9, witness: 1, action: :isolate(1) },
+  ]
+}
+
 fn mistake_in(third_line: Str) -> Text {
   _ = parse("witnesses ann\nhistory main 100\n{third_line}") catch problem { return "{problem}" }
   "accepted"
@@ -49,12 +59,18 @@ test mistake_in {
   "show main to bob"                => "line 3: no witness is named bob"
   "show main ann"                   => "line 3: expected `show HISTORY[@LENGTH] to WITNESS...`"
   "at 0 leave ann"                  => `line 3: expected a number from 1 to 2^56, but got "0"`
-  "at 5"                            => "line 3: expected `at ROUND` and then show, leave or return"
+  "at 5"                            => "line 3: expected `at ROUND` and then show, leave, return, isolate or rejoin"
   "leave"                           => "line 3: expected `leave WITNESS...`"
   "return"                          => "line 3: expected `return WITNESS...`"
+  "isolate"                         => "line 3: expected `isolate WITNESS...`"
+  "at 5 rejoin"                     => "line 3: expected `rejoin WITNESS...`"
+  "isolate ann bob"                 => "line 3: no witness is named bob"
+  "rejoin bob"                      => "line 3: no witness is named bob"
+  "at 0 isolate ann"                => `line 3: expected a number from 1 to 2^56, but got "0"`
+  "rejoin ann ann"                  => "accepted"
   "at 5 witnesses bob"              => "line 3: expected `witnesses NAME...` on a line of its own"
   "history e"                       => "line 3: expected `history NAME LENGTH [forks NAME at ENTRY]` on a line of its own"
-  "dance"                           => "line 3: expected witnesses, history, show, leave, return or at"
+  "dance"                           => "line 3: expected witnesses, history, show, leave, return, isolate, rejoin or at"
 }
 
 expect mistake_in("history e 72057594037927937").contains("expected a number from 1 to 2^56")

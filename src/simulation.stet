@@ -110,11 +110,18 @@ fn Simulation.apply_events(edit self) {
       :show(history) => if @is_present[event.witness] { @witnesses[event.witness].see(history) }
       :leave => @is_present[event.witness] = false
       :come_back => @is_present[event.witness] = true
+      :isolate(group) => @network.move_to(event.witness, group)
+      :rejoin => @network.move_to(event.witness, none)
     }
   }
 }
 
 fn Simulation.deliver(edit self, now: Round) {
+  // Nobody hears from a witness who is in another group.
+  claim before Witness.receive(recipient, sender, _) {
+    (old @network).group_of(recipient.id) == (old @network).group_of(sender)
+  }
+
   for envelope in @network.arrivals(now) {
     proof senders_never_change_sides(self, envelope)
     if not @is_present[envelope.to] {
