@@ -19,6 +19,13 @@ type Loss = Int where 0 <= it <= 70
 type Delay = Int where 1 <= it <= 4
 
 data Story { forks: Forks, first_shown: [Name; witness_count], steps: Steps }
+
+// One `isolate` or `rejoin` line, which names `who` and perhaps some others.
+data Move { round: MoveRound, is_rejoining: Bool, who: Who, companions: Companions }
+type MoveRound = Int where 1 <= it <= 30
+type Companions = List<Who> where it.size <= 3
+type Moves = List<Move> where it.size <= 6
+
 data Weather { loss: Loss, max_delay: Delay, seed: u16 }
 
 // Each entry is written as the name of the history that it was made for.
@@ -58,10 +65,14 @@ type Trial {
   forks: Forks,
   weather: Weather,
   timeline: List<(Int, Step)>,  // each step, with its round
+  moves: List<Move>,
   script: Scenario,
   simulation: Simulation,
   last_round: Int,
   is_present: List<Bool> = List.filled(witness_count, true),
+  // The position in `moves` of the line that isolated each witness, or none in the main group.
+  groups: List<Int?> = List.filled(witness_count, none),
+  groups_by_round: List<List<Int?>> = [],
   // Every history that the log has shown each witness.
   shown_to: List<List<List<Name>>> = List.filled(witness_count, []),
   // The history that each witness sides with.
@@ -82,6 +93,7 @@ fn Trial.new(
   weather: Weather,
   everyone_returns: Bool,
   prelude: [Step] = [],
+  moves: [Move] = [],
 ) -> Trial {
   forks = story.forks
   var text = """
@@ -105,10 +117,16 @@ fn Trial.new(
     timeline.push((round, step))
   }
 
+  for move in moves {
+    names = ([move.who] + move.companions).map(who => "w{who}").join(" ")
+    text.add("\nat {move.round} {if move.is_rejoining { "rejoin" } else { "isolate" }} {names}")
+    round = max(round, move.round)
+  }
+
   conditions = Conditions { loss: weather.loss, max_delay: weather.max_delay }
   script = scenario.parse(text)
   simulation = Simulation.new(script, conditions, weather.seed)
-  Trial { forks, weather, timeline, script, simulation, last_round: round }
+  Trial { forks, weather, timeline, moves, script, simulation, last_round: round }
 }
 
 fn Deed.shown(self) -> (Name, Int)? {
@@ -139,6 +157,15 @@ fn Trial.take_step(edit self, step: Step) {
     }
 
     @shown_to[step.who].push(entries)
+  }
+}
+
+fn Trial.regroup(edit self, round: Int) {
+  for line, move in copy @moves {
+    if move.round != round { continue }
+    for who in [move.who] + move.companions {
+      @groups[who] = if move.is_rejoining { none } else { line }
+    }
   }
 }
 
@@ -206,17 +233,28 @@ fn Trial.play_round(edit self) {
     if at == round { @take_step(step) }
   }
 
-  var wiretap = copy @simulation.network
+  @regroup(round)
+
+  // The wiretap has no groups, so it gives all that's due, and the model decides what's blocked.
+  var wiretap = copy @simulation.network, missed = @simulation.missed
+  for id in 0..witness_count { wiretap.move_to(id, none) }
   for envelope in wiretap.arrivals(round) {
+    (from, to) = (envelope.from, envelope.to)
+    expect @groups_by_round.last_items(@weather.max_delay).any(then => then[from] == then[to])
+    if @groups[from] != @groups[to] { continue }
+    missed += Int(not @is_present[to])
     @weigh(envelope)
     @overhear(envelope)
   }
+
+  @groups_by_round.push(@groups)
 
   @endorsable.push(List.filled_by(witness_count, id => {
     if @is_present[id] { min(@kept[id].size, (@fork_held[id] else 13) - 1) } else { none }
   }))
 
   @simulation.play_round()
+  expect @simulation.missed == missed
   is_honest = earliest_fork(@ever_shown()) is none
   for id, witness in @simulation.witnesses {
     if is_honest { expect witness.evidence.held.is_empty() }
@@ -336,6 +374,35 @@ test "nobody who stays goes on endorsing a fork that another who stays can prove
   }))
 }
 
+test "however they were split, once all have rejoined each holds the earliest fork's exact proof" (
+  moves: Moves,
+  story: Story,
+  weather: Weather,
+) {
+  reunion = List.filled_by(witness_count, who => {
+    Move { round: 30, is_rejoining: true, who, companions: [] }
+  })
+
+  var trial = Trial(story, weather, everyone_returns: true, moves: moves + reunion)
+  trial.settle(now => now.is_resolved())
+}
+
+test "a fork among those who stay in one group is proved to all of them" (
+  moves: Moves,
+  story: Story,
+  weather: Weather,
+) {
+  var trial = Trial(story, weather, everyone_returns: false, moves: moves)
+  trial.play_events()
+  trial.settle(now => now.present().all(id => {
+    group = now.present().filter(other => now.groups[other] == now.groups[id])
+    provable = group.flat_map(other => now.proofs(other)).map(found => now.fork_of(found))
+    fork = earliest_fork(group.map(other => now.kept[other]))
+    provable.all(entry => now.endorsed(id).size < entry)
+      and (fork is not some(entry) or now.proofs(id).any(found => found.length() <= entry))
+  }))
+}
+
 // For 20 rounds before the story, the log shows everyone entries that come before all its forks.
 fn Trial.after_agreeing(departure: Departure, story: Story, weather: Weather) -> Trial {
   forks = story.forks
@@ -437,7 +504,12 @@ fn Trial.history_row(self, name: Name, quorum: Int) -> Text {
 }
 
 fn Trial.witness_row(self, id: WitnessId, quorum: Int) -> Text {
-  name = if @is_present[id] { "w{id}" } else { "w{id} (absent)" }
+  name = match (@is_present[id], @groups[id]) {
+    (false, _) => "w{id} (absent)"
+    (true, some(_)) => "w{id} (isolated)"
+    (true, none) => "w{id}"
+  }
+
   labels = [@kept[id], @endorsed(id), @corroborated(id, quorum)].map(entries => label(entries))
   proofs = @proofs(id)
   best = best_of(proofs).map(found => range_of(found)) else "none"
@@ -456,8 +528,9 @@ test "the report says what the model does, whenever the run is stopped" (
   story: Story,
   weather: Weather,
   quorum: Needed,
+  moves: Moves,
 ) {
-  var trial = Trial(story, weather, everyone_returns: false)
+  var trial = Trial(story, weather, everyone_returns: false, moves: each([], moves))
   for _ in 0..trial.last_round + 20 {
     trial.play_round()
     text = report.render(trial.script, trial.simulation, quorum)
