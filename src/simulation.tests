@@ -1,4 +1,5 @@
 // Runs generated scenarios, and judges them by a model that spells out every entry of each history.
+import ./contradiction
 import ./fork { ForkProof }
 import ./report
 
@@ -545,5 +546,18 @@ test "the report says what the model does, whenever the run is stopped" (
     expect rows_of(sections[1]) == Name.all.map(name => trial.history_row(name, quorum))
     expect rows_of(sections[2])
       == List.filled_by(witness_count, id => trial.witness_row(id, quorum))
+  }
+}
+
+test "the log's contradiction is the model's, whenever the run is stopped" (story: Story) {
+  var trial = Trial(story, Weather { loss: 0, max_delay: 1, seed: 0 }, everyone_returns: false)
+  var fork_by_round = List<Int?>()
+  for round in 1..=trial.last_round {
+    trial.play_round()
+    fork = earliest_fork(trial.ever_shown())
+    fork_by_round.push(fork)
+    found = contradiction.earliest(contradiction.showings(trial.script, round))
+    expect found?.entry == fork
+    if found is some(known) { expect fork_by_round.find(fork) == known.round - 1 }
   }
 }
