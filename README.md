@@ -37,6 +37,7 @@ written.
 | `--rounds N` | the last event + 1000 + n log n for n witnesses | when to stop |
 | `--seed N` | 1 | the same seed repeats a run exactly |
 | `--trace` | | print each change in what a witness endorses or can prove |
+| `--exposure` | | report who trusted a forked entry, how far, and for how long |
 
 In the default for `--rounds`, log n is to base 2, rounded down, and at least 2. It suits the default
 loss and delay. With much more of either, give more rounds, since the report only has what the
@@ -61,6 +62,32 @@ Everyone starts in one main group. A message that isn't lost is *blocked* if its
 are in different groups when it's sent, or when it's due. The log still reaches every group. The
 report marks those who end outside the main group with "(isolated)", and if the scenario has an
 `isolate` line, it counts the blocked messages.
+
+## Exposure
+The report says where the witnesses ended up. `--exposure` adds what the fork cost on the way:
+
+    $ tmp/twofaced examples/split-view.txt --exposure
+    ...
+    The log had shown both sides of entry 613 by round 50.
+    Witnesses warned: 5 of 5, first in round 502, last in round 505.
+
+    witness  warned  trusted    first  last  rounds
+    ann      505     -          -      -     0
+    bob      505     -          -      -     0
+    cat      502     evil@1200  59     501   443
+    dan      504     evil@1200  52     503   452
+    eve      502     evil@1200  57     501   445
+    ...
+
+The entry is the earliest at which two things that the log showed differ, whether or not anyone found
+that. What an absent witness missed, or what comes after `--rounds`, wasn't shown. With no such entry,
+the section is just "The log never contradicted itself."
+
+Every witness is judged at the end of every round, present or not. *warned* is the first round in
+which it held any proof. It's *exposed* in a round if what it counts as corroborated includes that
+entry, on any side, even before the second side was shown. *trusted* is the longest checkpoint that it
+counted so, *first* and *last* are its first and last exposed rounds, and *rounds* is how many there
+were, without any gaps. The verdict and the exit code still come only from what witnesses proved.
 
 ## How it works
 Each round, a witness sends a random partner its checkpoint, its endorsement and its best proof, and

@@ -4,6 +4,8 @@
 import cli
 import io
 import system
+import ./contradiction
+import ./exposure { Exposure }
 import ./log { Checkpoint }
 import ./network { Conditions, Percent, Round }
 import ./report
@@ -20,6 +22,7 @@ data Options {
   rounds: Round?,        // when to stop (default: the last event + 1000 + n log n for n witnesses)
   seed: Int = 1,         // another seed gives other partners, losses and delays
   trace: Bool,           // print each change in what a witness endorses or can prove
+  exposure: Bool,        // report who trusted a forked entry, how far, and for how long
 }
 
 Options is cli.Cli {
@@ -41,10 +44,16 @@ fn default_rounds(story: Scenario) -> Int {
   (story.events.last()?.round else 0) + 1000 + count * max(2, count.bit_width() - 1)
 }
 
+// Returns none if the log never contradicts itself in these rounds, so there's nothing to watch.
+fn watch_exposure(story: Scenario, rounds: Int, quorum: Quorum) -> Exposure? {
+  found = try contradiction.earliest(contradiction.showings(story, rounds))
+  Exposure.new(found, story.witnesses.size, quorum)
+}
+
 // Returns whether a fork was found.
 fn run(options: Options) -> Bool {
   // The report uses the user's quorum, or else more than half of the witnesses.
-  claim before report.render(_, reported, needed) {
+  claim before report.render(_, reported, needed, _) {
     if options.quorum is some(chosen) {
       needed == chosen
     } else {
@@ -54,7 +63,7 @@ fn run(options: Options) -> Bool {
 
   // The exit code agrees with the report, even if those who hold a proof are all absent.
   claim if succeeds {
-    any report.render(_, reported, _) returned _ {
+    any report.render(_, reported, _, _) returned _ {
       result == any witness in reported.witnesses { not witness.evidence.held.is_empty() }
     }
   }
@@ -79,15 +88,18 @@ fn run(options: Options) -> Bool {
   var world = Simulation.new(story, conditions, options.seed)
   rounds: Int = options.rounds else default_rounds(story)
   var tracer = report.Tracer.new(story, world)
+  var watcher = if options.exposure { watch_exposure(story, rounds, quorum) } else { none }
   for _ in 0..rounds {
     world.play_round()
+    if edit watcher is some(watching) { watching.observe(world) }
     if options.trace {
       for line in tracer.changes(world) { Console.print(line) }
     }
   }
 
   if options.trace { Console.print("") }
-  Console.print(report.render(story, world, quorum).trim_end())
+  section = if options.exposure { report.exposure_section(story, world, watcher) } else { none }
+  Console.print(report.render(story, world, quorum, section).trim_end())
   report.best_proof(world.witnesses) is not none
 }
 

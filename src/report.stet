@@ -1,7 +1,8 @@
 // What the command prints. Proofs and endorsements are taken only from the witnesses. The scenario
-// gives the names, and how much of each history a witness's finding covers.
+// gives the names, how much of each history a witness's finding covers, and the exposure's entry.
 import unicode
 import ./evidence { WitnessId }
+import ./exposure { Exposure }
 import ./fork { ForkProof }
 import ./log { Checkpoint, History, empty_prefix }
 import ./scenario { Scenario }
@@ -47,7 +48,13 @@ fn undisputed_length(simulation: Simulation) -> Size? {
   most
 }
 
-pub fn render(scenario: Scenario, simulation: Simulation, quorum: Quorum) -> Text {
+// The `extra` section goes before the last line.
+pub fn render(
+  scenario: Scenario,
+  simulation: Simulation,
+  quorum: Quorum,
+  extra: Text? = none,
+) -> Text {
   witnesses = simulation.witnesses
   undisputed = undisputed_length(simulation)
   corroborated = witnesses.map(witness => witness.corroborated(quorum))
@@ -69,13 +76,14 @@ pub fn render(scenario: Scenario, simulation: Simulation, quorum: Quorum) -> Tex
     ])
   }
 
-  sections: List<Text> = [
+  var sections: List<Text> = [
     verdict(best_proof(witnesses), undisputed),
     unicode.format_table(history_rows, [:left, :right, :right]),
     unicode.format_table(witness_rows, []),
-    statistics(scenario, simulation, quorum),
   ]
 
+  if extra is some(section) { sections.push(section) }
+  sections.push(statistics(scenario, simulation, quorum))
   sections.join("\n")
 }
 
@@ -169,6 +177,36 @@ pub proof fn majority_rows_never_conflict(
   } else {
     empty_prefix(a.head, b.head)
   }
+}
+
+// `watched` is none if the log never contradicted itself.
+pub fn exposure_section(scenario: Scenario, simulation: Simulation, watched: Exposure?) -> Text {
+  found = watched else return "The log never contradicted itself.\n"
+  var rows: List<List<Text>> = [["witness", "warned", "trusted", "first", "last", "rounds"]]
+  for id, record in found.records {
+    cells: List<Text> = match record.exposed {
+      some(exposed) => {
+        // A witness never changes sides, so its history still has all that it once trusted.
+        trusted = simulation.witnesses[id].shown.checkpoint(exposed.trusted)
+        ["{trusted}", "{exposed.first}", "{exposed.last}", "{exposed.rounds}"]
+      }
+      none => ["-", "-", "-", "0"]
+    }
+
+    rows.push([scenario.witnesses[id], record.warned.map(round => "{round}") else "never"] + cells)
+  }
+
+  warnings = found.records.filter_map(record => record.warned)
+  span: Text = if warnings.min() is some(first) and warnings.max() is some(last) {
+    ", first in round {first}, last in round {last}"
+  } else {
+    ""
+  }
+
+  (entry, round) = (found.contradiction.entry, found.contradiction.round)
+  "The log had shown both sides of entry {entry} by round {round}.\n"
+    + "Witnesses warned: {warnings.size} of {found.records.size}{span}.\n\n"
+    + unicode.format_table(rows, [])
 }
 
 // Follows a run, and says whose position changes.
