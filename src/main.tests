@@ -813,6 +813,102 @@ test "witnesses who know only of a later fork are warned, and still exposed" wit
   expect_report("--loss 0 --delay 1 --quorum 1 --rounds 60 --exposure", story, 1, report)
 }
 
+test "rounds in which a bisection held a witness back aren't counted as exposed" with scenarios {
+  // Both stop endorsing entry 100 in round 2, and start again in round 4.
+  story = "witnesses ann bob\nhistory main 1000\nhistory late 1000 forks main at 900\n"
+    + "history early 1000 forks main at 100\nshow main to ann\nshow late to bob\n"
+    + "at 30 show early to bob"
+  with_tool(() => {
+    expect run_command("- --loss 0 --delay 1 --quorum 1 --exposure", input: story).stdout.contains(
+      "ann      2       main@1000  1      30    28\nbob      2       late@1000  1      29    27\n"
+    )
+  })
+}
+
+test "the exposure's numbers have no commas" with scenarios {
+  story = "witnesses ann\nhistory main 3000\nhistory evil 3000 forks main at 2000\n"
+    + "at 1000 show main to ann\nat 2500 show evil to ann"
+  with_tool(() => {
+    expect run_command("- --exposure", input: story).stdout.contains("""
+      The log had shown both sides of entry 2000 by round 2500.
+      Witnesses warned: 1 of 1, first in round 2500, last in round 2500.
+
+      witness  warned  trusted    first  last  rounds
+      ann      2500    main@3000  1000   2499  1500
+      """)
+  })
+}
+
+// A run of three witnesses, of whom w0 starts on main and w1 on a late fork.
+const run_length = 16
+type Deed = show(Face, Length) | leave | come_back | isolate | rejoin
+type Face = main | late | early
+type Length = Int where 0 <= it <= 8
+type When = Int where 1 <= it <= run_length
+type Who = Int where 0 <= it <= 2
+data Line { round: When, who: Who, deed: Deed }
+type Lines = List<Line> where it.size <= 10
+type Needed = Int where 1 <= it <= 3
+
+fn story_of(lines: [Line]) -> Text {
+  events = lines.map(line => {
+    words: Text = match line.deed {
+      :show(face, length) => "show {face.name}@{length} to"
+      :come_back => "return"
+      :leave | :isolate | :rejoin => "{line.deed}".trim_prefix(":")
+    }
+
+    "at {line.round} {words} w{line.who}\n"
+  })
+
+  "witnesses w0 w1 w2\nhistory main 8\nhistory late 8 forks main at 6\n"
+    + "history early 8 forks main at 3\nshow main@7 to w0\nshow late to w1\n{events.join("")}"
+}
+
+// A witness's row of the exposure, worked out from its row in each round's report.
+fn exposure_row(reports: [Text], id: Int, entry: Int) -> (Int?, Text) {
+  var warned: Int? = none, exposed = List<(Int, Text)>()
+  for index, report in reports {
+    row = report.split_text("\n\n")[2].lines()[id + 1]
+    cells = row.words().filter(word => not word.starts_with("("))
+    if cells[4] != "none" and warned is none { warned = index + 1 }
+    if length_in(cells[3]) >= entry { exposed.push((index + 1, cells[3])) }
+  }
+
+  start = "w{id} {warned.map(round => "{round}") else "never"}"
+  (_, trusted) =
+    exposed.max_by(((_, label)) => length_in(label)) else return (warned, "{start} - - - 0")
+
+  (warned, "{start} {trusted} {exposed[0].0} {exposed[exposed.size - 1].0} {exposed.size}")
+}
+
+fn length_in(label: Str) -> Int { numbers_in(label).first() else 0 }
+
+test "the exposure agrees with each round's report, and changes nothing else" (
+  lines: Lines,
+  quorum: Needed,
+  seed: u8,
+) with scenarios {
+  (story, command) = (story_of(lines), "- --quorum {quorum} --seed {seed} --rounds")
+  with_tool(() => {
+    reports = List.filled_by(run_length, index => {
+      run_command("{command} {index + 1}", input: story).stdout
+    })
+
+    plain = run_command("{command} {run_length} --trace", input: story)
+    asked = run_command("{command} {run_length} --trace --exposure", input: story)
+    sections = asked.stdout.split_text("\n\n")
+    expect plain == CommandResult { ..asked, stdout: (sections[..4] + sections[6..]).join("\n\n") }
+
+    rows = List.filled_by(3, id => exposure_row(reports, id, numbers_in(sections[4])[0]))
+    expect sections[5].lines()[1..].map(line => line.words().list().join(" "))
+      == rows.map(row => row.1)
+    warnings = rows.filter_map(row => row.0).sorted()
+    expect numbers_in(sections[4].lines()[1].replace(",", ""))
+      == [warnings.size, 3] + warnings.first_items(1) + warnings.last_items(1)
+  })
+}
+
 test "a trace follows the bisection, and doesn't change the run" with scenarios {
   story = "witnesses ann bob\nhistory main 4\nhistory evil 4 forks main at 3\n"
     + "show main to ann\nshow evil to bob\nat 20 leave bob"
