@@ -77,7 +77,7 @@ pub fn Exposure.observe(edit self, simulation: Simulation) {
     @records[id].note(Standing {
       round: simulation.round,
       has_proof: not witness.evidence.held.is_empty(),
-      corroborated: witness.corroborated(@quorum).length,
+      corroborated: witness.corroborated_length(@quorum),
     })
   }
 }

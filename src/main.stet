@@ -85,10 +85,10 @@ fn run(options: Options) -> Bool {
   }
 
   conditions = Conditions { loss: options.loss, max_delay: options.delay }
-  var world = Simulation.new(story, conditions, options.seed)
   rounds: Int = options.rounds else default_rounds(story)
-  var tracer = report.Tracer.new(story, world)
   var watcher = if options.exposure { watch_exposure(story, rounds, quorum) } else { none }
+  var world = Simulation.new(story, conditions, options.seed, watched: watcher.map(_ => quorum))
+  var tracer = report.Tracer.new(story, world)
   for _ in 0..rounds {
     world.play_round()
     if edit watcher is some(watching) { watching.observe(world) }

@@ -80,14 +80,20 @@ spec fn Simulation.has_settled(self, agreed: Checkpoint) -> Bool {
     }
 }
 
-pub fn Simulation.new(scenario: Scenario, conditions: Conditions, seed: Int) -> Simulation {
+// `watched` changes only the speed. It's for asking every round what that quorum has corroborated.
+pub fn Simulation.new(
+  scenario: Scenario,
+  conditions: Conditions,
+  seed: Int,
+  watched: Quorum? = none,
+) -> Simulation {
   claim result.witnesses.size == scenario.witnesses.size
   claim every whole: Checkpoint {
     if shows_only(scenario.events, whole) { result.is_calm(whole) }
   }
 
   Simulation {
-    witnesses: List.filled_by(scenario.witnesses.size, id => Witness.new(id)),
+    witnesses: List.filled_by(scenario.witnesses.size, id => Witness.new(id, watched)),
     is_present: List.filled(scenario.witnesses.size, true),
     network: Network.new(conditions, random.stream(seed, 0)),
     upcoming: scenario.events.reversed(),

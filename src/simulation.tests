@@ -126,7 +126,8 @@ fn Trial.new(
 
   conditions = Conditions { loss: weather.loss, max_delay: weather.max_delay }
   script = scenario.parse(text)
-  simulation = Simulation.new(script, conditions, weather.seed)
+  watched = Quorum.of(Int(weather.seed) % (witness_count + 1))  // It mustn't change any answer.
+  simulation = Simulation.new(script, conditions, weather.seed, watched)
   Trial { forks, weather, timeline, moves, script, simulation, last_round: round }
 }
 

@@ -1,4 +1,5 @@
 // Counts endorsements of one history.
+import sorted { SortedMap }
 import ./evidence { WitnessId }
 
 pub type Quorum = Int where it >= 1
@@ -12,9 +13,55 @@ pub fn majority_of(witness_count: Size) -> Quorum {
 
 // An endorsement is like a signature: once it's given, a later and shorter one doesn't take it
 // back. So the order in which they arrive doesn't matter.
-pub type Tally { longest: Map<WitnessId, Size> }
+pub type Tally { longest: Map<WitnessId, Size>, cutoff: Cutoff? }
+  claim if @cutoff is some(kept) { kept.describes(@longest.values()) }
 
-pub fn Tally.new() -> Tally { Tally { longest: Map() } }
+// `length_backed_by(watched)` is kept up to date, for a caller who asks too often to sort each
+// time.
+pub fn Tally.new(watched: Quorum? = none) -> Tally {
+  Tally { longest: Map(), cutoff: watched.map(quorum => Cutoff { quorum }) }
+}
+
+// The greatest length that `quorum` witnesses have endorsed. It never falls, so only the
+// endorsements beyond it can matter again.
+data Cutoff {
+  quorum: Quorum,
+  length: Size = 0,
+  beyond: Int = 0,                                    // how many witnesses have endorsed more
+  by_length: SortedMap<Size, Int> = SortedMap.new(),  // how many of those stop at each length
+}
+
+spec fn Cutoff.describes(self, lengths: [Size]) -> Bool {
+  (@length == 0 or lengths.count(each => each >= @length) >= @quorum)
+    and @beyond == lengths.count(each => each > @length)
+    and @beyond < @quorum
+    and every length: Size {
+      stopping = lengths.count(each => each == length)
+      if length > @length and stopping > 0 {
+        @by_length.get(length) == stopping
+      } else {
+        not @by_length.has(length)
+      }
+    }
+}
+
+// One witness's endorsement grows from `before` entries to `after`.
+fn Cutoff.raise(edit self, before: Size, after: Size) {
+  if after <= max(before, @length) { return }
+  if before <= @length {
+    @beyond += 1
+  } else {
+    edit count = @by_length.get(before) else panic("every length beyond the cutoff is counted")
+    count -= 1
+    if count == 0 { _ = @by_length.remove(before) }
+  }
+
+  @by_length.get_or_insert(after, 0) += 1
+  if @beyond < @quorum { return }
+  shortest = @by_length.pop_first() else panic("a quorum is beyond the cutoff")
+  @length = shortest.key
+  @beyond -= shortest.value
+}
 
 pub fn Tally.length_of(self, witness: WitnessId) -> Size { @longest.get(witness) else 0 }
 
@@ -30,6 +77,7 @@ pub fn Tally.record(edit self, witness: WitnessId, length: Size) {
   }
 
   edit longest = @longest.get_or_insert(witness, 0)
+  if edit @cutoff is some(kept) { kept.raise(longest, length) }
   longest = max(longest, length)
 }
 
@@ -40,6 +88,7 @@ pub fn Tally.length_backed_by(self, quorum: Quorum) -> Size {
     if length > result { @backers(length) < quorum }
   }
 
+  if @cutoff is some(kept) and kept.quorum == quorum { return kept.length }
   lengths = @longest.values().sorted()
   if lengths.size < quorum { return 0 }
   at = lengths.size - quorum
@@ -71,10 +120,20 @@ proof fn counts_around(sorted: [Size], at: Int, bar: Size) {
 }
 
 test "a witness counts once, for the most that it has endorsed" {
-  var tally = Tally.new()
+  var tally = Tally.new(watched: each(none, some(1), some(2), some(4)))
   for (witness, length) in [(1, 90), (1, 100), (1, 0), (2, 60), (3, 60)] {
     tally.record(witness, length)
   }
 
   expect [1, 2, 3, 4].map(quorum => tally.length_backed_by(quorum)) == [100, 60, 60, 0]
+}
+
+test "watching a quorum changes no answer" (endorsements: List<(u8, u8)>) {
+  quorum = each(1..=7)
+  var plain = Tally.new(), watching = Tally.new(watched: quorum)
+  for (who, length) in endorsements {
+    plain.record(who % 6, length % 10)
+    watching.record(who % 6, length % 10)
+    expect watching.length_backed_by(quorum) == plain.length_backed_by(quorum)
+  }
 }

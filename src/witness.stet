@@ -62,11 +62,13 @@ pub type Witness {
     }
   }
 
-pub fn Witness.new(id: WitnessId) -> Witness {
+// `watched` changes only the speed: `corroborated_length` is quick for that quorum.
+pub fn Witness.new(id: WitnessId, watched: Quorum? = none) -> Witness {
   claim result.id == id and result.shown.head.length == 0 and result.evidence.held.is_empty()
   claim every other: WitnessId { result.tally.length_of(other) == 0 }
 
-  Witness { id, shown: History.empty(), evidence: Evidence.new(), tally: Tally.new() }
+  others = Quorum.of((watched else 1) - 1)
+  Witness { id, shown: History.empty(), evidence: Evidence.new(), tally: Tally.new(others) }
 }
 
 // How much of the witness's own history it has heard `other` endorse.
@@ -151,9 +153,14 @@ pub fn Witness.corroborated(self, quorum: Quorum) -> Checkpoint {
     if result.length < length <= @endorsed().length { 1 + @tally.backers(length) < quorum }
   }
 
-  own = @endorsed().length
-  others = Quorum.of(quorum - 1) else return @shown.checkpoint(own)
-  @shown.checkpoint(min(own, @tally.length_backed_by(others)))
+  @shown.checkpoint(@corroborated_length(quorum))
+}
+
+// This makes no checkpoint, so for a watched quorum it's quick enough to ask every round.
+pub fn Witness.corroborated_length(self, quorum: Quorum) -> Size {
+  own = @evidence.safe_length(@shown.head.length)
+  others = Quorum.of(quorum - 1) else return own
+  min(own, @tally.length_backed_by(others))
 }
 
 // The log shows the witness a history. One that contradicts what it showed before is a fork too.
