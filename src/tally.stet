@@ -31,34 +31,99 @@ data Cutoff {
   by_length: SortedMap<Size, Int> = SortedMap.new(),  // how many of those stop at each length
 }
 
-spec fn Cutoff.describes(self, lengths: [Size]) -> Bool {
+spec fn Cutoff.describes(self, lengths: [Size]) -> Bool { @counts(lengths) and @beyond < @quorum }
+
+// Whether the numbers are right, though the cutoff may be due to advance.
+spec fn Cutoff.counts(self, lengths: [Size]) -> Bool {
   (@length == 0 or lengths.count(each => each >= @length) >= @quorum)
     and @beyond == lengths.count(each => each > @length)
-    and @beyond < @quorum
+    and @by_length.is_valid()
     and every length: Size {
       stopping = lengths.count(each => each == length)
       if length > @length and stopping > 0 {
-        @by_length.get(length) == stopping
+        @by_length.value_of(length) is some(count) and count == stopping
       } else {
-        not @by_length.has(length)
+        @by_length.value_of(length) is none
       }
     }
 }
 
 // One witness's endorsement grows from `before` entries to `after`.
 fn Cutoff.raise(edit self, before: Size, after: Size) {
-  if after <= max(before, @length) { return }
-  if before <= @length {
-    @beyond += 1
-  } else {
-    edit count = @by_length.get(before) else panic("every length beyond the cutoff is counted")
-    count -= 1
-    if count == 0 { _ = @by_length.remove(before) }
+  proved require @by_length.is_valid()
+  claim @quorum == old @quorum
+  claim every lengths: List<Size> {
+    every at in 0..lengths.size {
+      if (old self).describes(lengths) and lengths[at] == before {
+        @describes(lengths.with_item_at(at, max(before, after)))
+      }
+    }
   }
 
-  @by_length.get_or_insert(after, 0) += 1
-  if @beyond < @quorum { return }
+  if after <= max(before, @length) { return }
+  if before <= @length { @beyond += 1 } else { @uncount(before) }
+  @count(after)
+  if @beyond >= @quorum { @advance() }
+}
+
+fn Cutoff.count(edit self, length: Size) {
+  proved require @by_length.is_valid()
+  claim identical(self, Cutoff { ..old self, by_length: @by_length }) and @by_length.is_valid()
+  claim every other: Size {
+    before = (old @by_length).value_of(other)
+    if other == length {
+      @by_length.value_of(other) is some(count) and count == (before else 0) + 1
+    } else {
+      @by_length.value_of(other) == before
+    }
+  }
+
+  @by_length.get_or_insert(length, 0) += 1
+}
+
+fn Cutoff.uncount(edit self, length: Size) {
+  proved require @by_length.is_valid()
+  claim identical(self, Cutoff { ..old self, by_length: @by_length }) and @by_length.is_valid()
+  claim every other: Size {
+    before = (old @by_length).value_of(other)
+    if other != length {
+      @by_length.value_of(other) == before
+    } else if before == 1 {
+      @by_length.value_of(other) is none
+    } else {
+      @by_length.value_of(other) is some(count) and count == (before else 0) - 1
+    }
+  }
+
+  edit count = @by_length.get(length) else panic("every length beyond the cutoff is counted")
+  count -= 1
+  if count == 0 { _ = @by_length.remove(length) }
+}
+
+// Moves the cutoff up to the shortest endorsement beyond it.
+fn Cutoff.advance(edit self) {
+  claim @quorum == old @quorum
+  claim every lengths: List<Size> {
+    if (old self).counts(lengths) and old @beyond == @quorum { @describes(lengths) }
+  }
+
   shortest = @by_length.pop_first() else panic("a quorum is beyond the cutoff")
+  prove every lengths: List<Size> {
+    if (old self).counts(lengths) {
+      lengths.count(each => each >= shortest.key) == @beyond
+        and lengths.count(each => each > shortest.key) == @beyond - shortest.value
+    }
+  } by {
+    prove (old @by_length).value_of(shortest.key) == shortest.value
+    prove every each in lengths {
+      each <= @length or (old @by_length).value_of(each) is not none
+    }
+
+    prove every each in lengths { (each > @length) == (each >= shortest.key) }
+    count_same(lengths, each => each > @length, each => each >= shortest.key)
+    count_splits(lengths, shortest.key)
+  }
+
   @length = shortest.key
   @beyond -= shortest.value
 }
@@ -112,6 +177,13 @@ pub proof fn backers_are_among(tally: Tally, length: Size, ids: [WitnessId]) {
 
   backing = tally.longest.entry_list().filter(entry => entry.value >= length)
   pigeonhole(backing, entry => entry.key, ids)
+}
+
+proof fn count_splits(lengths: [Size], bar: Size) {
+  claim lengths.count(each => each >= bar)
+    == lengths.count(each => each > bar) + lengths.count(each => each == bar)
+
+  if lengths.size > 0 { count_splits(lengths[..lengths.size - 1], bar) }
 }
 
 proof fn counts_around(sorted: [Size], at: Int, bar: Size) {
