@@ -37,6 +37,10 @@ pub spec fn Network.has_endorsement(self, from: WitnessId, checkpoint: Checkpoin
   any envelope in @posted { envelope.from == from and envelope.endorses(checkpoint) }
 }
 
+spec fn Network.is_carrying(self, envelope: Envelope, arrival: i128) -> Bool {
+  @due.get(arrival) is some(waiting) and waiting.has(envelope)
+}
+
 // Returns none for the main group.
 pub fn Network.group_of(self, witness: WitnessId) -> Group? { @groups.get(witness) }
 
@@ -57,6 +61,9 @@ fn Network.blocks(self, envelope: Envelope) -> Bool {
 pub fn Network.send(edit self, now: Round, take envelope: Envelope) {
   claim @posted == old @posted + [envelope]
   claim identical(@groups, old @groups)
+  claim every round, waiting in @due {
+    every each in waiting { each == envelope or (old self).is_carrying(each, round) }
+  }
 
   // A message to another group never sets out, so no later move can let it through.
   claim if @group_of(envelope.from) != @group_of(envelope.to) {
@@ -87,6 +94,9 @@ pub fn Network.arrivals(edit self, now: Round) -> List<Envelope> {
   claim every envelope in result { @posted.has(envelope) }
   claim @posted == old @posted
   claim identical(@groups, old @groups)
+  claim every round, waiting in @due {
+    round != now and every each in waiting { (old self).is_carrying(each, round) }
+  }
 
   // Of the messages that are due, just those within a group arrive, and the rest count as blocked.
   spec waiting = (old @due).get(now) else []
