@@ -114,14 +114,9 @@ fn Cutoff.advance(edit self) {
         and lengths.count(each => each > shortest.key) == @beyond - shortest.value
     }
   } by {
-    prove (old @by_length).value_of(shortest.key) == shortest.value
     prove every each in lengths {
       each <= @length or (old @by_length).value_of(each) is not none
     }
-
-    prove every each in lengths { (each > @length) == (each >= shortest.key) }
-    count_same(lengths, each => each > @length, each => each >= shortest.key)
-    count_splits(lengths, shortest.key)
   }
 
   @length = shortest.key
@@ -177,13 +172,6 @@ pub proof fn backers_are_among(tally: Tally, length: Size, ids: [WitnessId]) {
 
   backing = tally.longest.entry_list().filter(entry => entry.value >= length)
   pigeonhole(backing, entry => entry.key, ids)
-}
-
-proof fn count_splits(lengths: [Size], bar: Size) {
-  claim lengths.count(each => each >= bar)
-    == lengths.count(each => each > bar) + lengths.count(each => each == bar)
-
-  if lengths.size > 0 { count_splits(lengths[..lengths.size - 1], bar) }
 }
 
 proof fn counts_around(sorted: [Size], at: Int, bar: Size) {
