@@ -55,7 +55,7 @@ pub fn Network.move_to(edit self, witness: WitnessId, group: Group?) {
 }
 
 fn Network.blocks(self, envelope: Envelope) -> Bool {
-  @group_of(envelope.from) != @group_of(envelope.to)
+  not @groups.is_empty() and @group_of(envelope.from) != @group_of(envelope.to)
 }
 
 pub fn Network.send(edit self, now: Round, take envelope: Envelope) {
@@ -109,6 +109,7 @@ pub fn Network.arrivals(edit self, now: Round) -> List<Envelope> {
 
   var arriving = @due.swap_remove(now) else return []
   @rng.shuffle(edit arriving)
+  if @groups.is_empty() { return arriving }
   due_count = arriving.size
   arriving.retain(envelope => not @blocks(envelope))
   @blocked += due_count - arriving.size
