@@ -61,6 +61,8 @@ None.
   present: the log reaches it, the quorum is the same, and its proofs hold the history rows back.
 - A message counts as at most one of lost, blocked and missed, in that order. It's counted as blocked
   when it's sent, or else when it's due. A separation that's over by then doesn't stop it.
+- A refusal that lists a scenario's keywords names `isolate` and `rejoin`, even if the scenario uses
+  neither. Rule 11 is about scenarios that are played.
 - The report counts blocked messages if the scenario has an `isolate` line, even one that comes after
   `--rounds`. A witness that's both absent and isolated is only marked "(absent)".
 - The exposure's entry comes from all that the log showed in the whole run, so a longer run may name

@@ -107,6 +107,10 @@ src/tally.stet. src/log.stet keeps a witness from forging a checkpoint or lookin
 
 With two histories of 2^56 entries, 1,000 witnesses take about 12 seconds, and 5,000 take six
 minutes and 1.6 GB. Most of that is waiting for the last endorsements, which `--rounds` can cut short.
+`--exposure` adds up to a fifth, whether or not the fork is found, or about half if the log keeps
+growing. While it shows each of the 1,000 a new and different length every 100 rounds, those rounds
+take two and a half times as long.
+
 Three kinds of scenario are slow:
 - A log with many faces that all fork early, since each pair is bisected separately. 100 witnesses
   who each saw their own take 8 seconds, and 1,000 take two minutes and 1.8 GB. The 100 take half as
@@ -152,6 +156,17 @@ These hold for a whole run, whatever the scenario, the losses and the delays, an
   for different sides of a fork, even one that nobody has found.
 - The proof that's picked for the report is one that a witness holds, and nobody holds a better one.
   A run counts as having found a fork just when some witness holds a proof, present or not.
+- A message to a witness in another group is never put on its way. Of the messages that are due, just
+  those whose sender and recipient are then in one group arrive, and the rest are counted as blocked.
+
+These hold for the exposure.
+- Of all the histories that it's told the log showed, no two differ before its entry, and it has no
+  entry only if no two differ at all. Its round is that of the first history to differ there from an
+  earlier one. Working out which histories were shown, and in what order, is only tested.
+- Each time that a witness is judged, it's by whether it holds a proof and by what it counts as
+  corroborated, just as in a report. Its warning, the length that it trusted, and its first, last and
+  number of exposed rounds sum up just those judgments. That it's judged once a round, with the
+  report's quorum, is only tested.
 
 The proofs start from the scenario once it has been read, and stop at the values that the report
 prints and the exit code comes from. They don't say that a run ends, or that it never panics. They
@@ -162,11 +177,16 @@ take as given that witnesses are honest, and that checkpoints are equal just whe
   a proof of any fork among them, and stops endorsing any fork that one of them can prove. Their
   bisections finish unless none of them was shown one of the sides. If all come back, each has the
   earliest fork's exact entry, and is corroborated as far as it can be. These have five witnesses and
-  four histories of 12 entries, and larger cases are tested by example.
+  four histories of 12 entries, and larger cases are tested by example. Where they're split into
+  groups, a fork within a group is proved to all who stay in it, and once all have rejoined and come
+  back, each has the earliest fork's exact entry.
 - That a witness answers about a history that contradicts its own, and about the agreed entries that
   its bisection skipped, so that a wider one can finish after its source has left.
 - That the default number of rounds is enough. It makes a miss unlikely, and not impossible.
 - That events happen in their round, and that an absent witness neither sends nor hears anything.
+- That `isolate` and `rejoin` put witnesses in the right groups.
+- That the printed exposure agrees with the reports of the same run when it's stopped after each
+  round, and that asking for it changes nothing else, in generated scenarios of three witnesses.
 - That the report prints the right values in the right places. Its verdict and both tables are
   compared with a plain model after every round of a generated scenario.
 - That checkpoints are equal just when their entries are.
