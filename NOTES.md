@@ -1,7 +1,11 @@
 # Notes
 
 ## Open questions about the spec
-None.
+- Should a restart also cost a witness its proofs, and what it had agreed with each other witness?
+  The ticket says that it "forgets what it had heard from them". But without its proofs it would
+  endorse a fork again and undo its bisections (rules 3 and 7), and without what it had agreed, its
+  next disagreement would cost everyone those entries (rule 8). The ticket doesn't name those rules,
+  so it keeps both, and neither counts toward a quorum.
 
 ## Rules that must always hold
 1. A witness that is merely behind is never treated as evidence of a fork.
@@ -23,7 +27,9 @@ None.
 10. The exposure agrees with the reports that the same run prints when stopped after each round, and
     asking for it changes nothing else. The verdict and the exit code come only from what witnesses
     proved.
-11. Groups and the exposure change nothing in a run that doesn't use them, seed for seed.
+11. Groups, restarts and the exposure change nothing in a run that doesn't use them, seed for seed.
+12. After a restart, a witness counts toward a quorum only itself and the endorsements that reach it
+    from then on.
 
 ## Other rules that a user would notice
 - Only the log lies. Witnesses are honest, but may be absent.
@@ -35,17 +41,23 @@ None.
 - Corroborated means endorsed by a quorum, which is a majority by default.
 - A proof's range starts after all that its finder has heard the other witness endorse, up to and
   including the message that shows the disagreement. The other needn't have heard anything in return.
-  What a third witness endorsed doesn't count.
+  What a third witness endorsed doesn't count. What the finder heard before a restart does.
 - An absent witness sends nothing, and misses both messages and whatever the log shows it then. It
   remembers what it knew, and the report includes that.
 - A witness that's shown less than before keeps what it had. One that's shown a contradicting
   history endorses only the first, and holds a proof of the fork. It answers questions about both.
-- An endorsement that has been heard goes on counting after its witness leaves or endorses less. A
-  witness only counts those that it hears first-hand, and that are no longer than its own history.
-  That goes for where a range starts, as well as for a quorum.
-- A history's row has the most of it that any witness found a quorum for, but stops before the fork
-  that the report shows, and before any that a present witness is still narrowing. So two histories
-  are both corroborated as far as they're the same, even if nobody was shown one of them.
+- An endorsement that has been heard goes on counting after its witness leaves, restarts or endorses
+  less. A witness only counts those that it hears first-hand, and that are no longer than its own
+  history. That goes for where a range starts, as well as for a quorum.
+- A restarted witness keeps every history that the log showed it, and its proofs as far as they were
+  narrowed, with whom to ask about each. It forgets the answers that it had collected. So it can't
+  pass them on, and has to bisect a wider copy of a proof again, if anyone is left to answer.
+- A restart takes no time, and nobody is told of it. Messages on their way to or from the witness
+  carry on, and it takes its turn that round. It stays in its group, and if it's absent, stays absent.
+- A history's row has the most of it that any witness counts a quorum for when the run stops, so
+  restarts can lower it. It stops before the fork that the report shows, and before any that a present
+  witness is still narrowing. So two histories are both corroborated as far as they're the same, even
+  if nobody was shown one of them.
 - An absent witness's unfinished proof holds the history rows back only if it's the best proof. So a
   row can pass a fork that only such a proof shows.
 - The report shows the shortest proof that anyone holds, and of those the narrowest. Someone may have
@@ -61,8 +73,8 @@ None.
   present: the log reaches it, the quorum is the same, and its proofs hold the history rows back.
 - A message counts as at most one of lost, blocked and missed, in that order. It's counted as blocked
   when it's sent, or else when it's due. A separation that's over by then doesn't stop it.
-- A refusal that lists a scenario's keywords names `isolate` and `rejoin`, even if the scenario uses
-  neither. Rule 11 is about scenarios that are played.
+- A refusal that lists a scenario's keywords names `isolate`, `rejoin` and `restart`, even if the
+  scenario uses none of them. Rule 11 is about scenarios that are played.
 - The report counts blocked messages if the scenario has an `isolate` line, even one that comes after
   `--rounds`. A witness that's both absent and isolated is only marked "(absent)".
 - The exposure's entry comes from all that the log showed in the whole run, so a longer run may name
@@ -70,6 +82,7 @@ None.
   was.
 - A witness is judged for exposure at the end of every round, present or not, and even before the
   entry's second side was shown. A proof of any fork counts as a warning, so a witness that knows
-  only of a later fork can be both warned and exposed.
+  only of a later fork can be both warned and exposed. A restart takes away none of its earlier
+  rounds, though it may leave a gap between the first and the last.
 - A name can't have a space, `@`, `#` or a control character in it. A history has to fork from
   another at an entry that both have. Two that are declared without `forks` differ from entry 1.
