@@ -13,7 +13,11 @@ pub fn majority_of(witness_count: Size) -> Quorum {
 
 // An endorsement is like a signature: once it's given, a later and shorter one doesn't take it
 // back. So the order in which they arrive doesn't matter.
-pub type Tally { longest: Map<WitnessId, Size>, cutoff: Cutoff? }
+pub type Tally {
+  longest: Map<WitnessId, Size>,
+  cutoff: Cutoff?,
+  retired: Map<WitnessId, Size> = Map(),  // from before the last restart, so they back nothing
+}
   claim if @cutoff is some(kept) { kept.describes(@longest.values()) }
 
 // `length_backed_by(watched)` is kept up to date, for a caller who asks too often to sort each
@@ -22,8 +26,8 @@ pub fn Tally.new(watched: Quorum? = none) -> Tally {
   Tally { longest: Map(), cutoff: watched.map(quorum => Cutoff { quorum }) }
 }
 
-// The greatest length that `quorum` witnesses have endorsed. It never falls, so only the
-// endorsements beyond it can matter again.
+// The greatest length that `quorum` witnesses have endorsed. It never falls between restarts, so
+// only the endorsements beyond it can matter again.
 data Cutoff {
   quorum: Quorum,
   length: Size = 0,
@@ -125,6 +129,11 @@ fn Cutoff.advance(edit self) {
 
 pub fn Tally.length_of(self, witness: WitnessId) -> Size { @longest.get(witness) else 0 }
 
+// The most that the witness has endorsed, whether or not that still counts.
+pub fn Tally.longest_ever(self, witness: WitnessId) -> Size {
+  max(@length_of(witness), @retired.get(witness) else 0)
+}
+
 // How many different witnesses have endorsed at least this many entries.
 pub spec fn Tally.backers(self, length: Size) -> Int {
   @longest.values().count(endorsed => endorsed >= length)
@@ -136,9 +145,26 @@ pub fn Tally.record(edit self, witness: WitnessId, length: Size) {
     other == witness or @length_of(other) == (old self).length_of(other)
   }
 
+  claim identical(@retired, old @retired)
+
   edit longest = @longest.get_or_insert(witness, 0)
   if edit @cutoff is some(kept) { kept.raise(longest, length) }
   longest = max(longest, length)
+}
+
+// Starts the count again from nothing.
+pub fn Tally.restart(edit self) {
+  claim every length: Size { @backers(length) == 0 }
+  claim every witness: WitnessId {
+    @length_of(witness) == 0 and @longest_ever(witness) == (old self).longest_ever(witness)
+  }
+
+  for witness, length in @longest {
+    @retired[witness] = max(length, @retired.get(witness) else 0)
+  }
+
+  @longest = Map()
+  @cutoff = @cutoff.map(kept => Cutoff { quorum: kept.quorum })
 }
 
 // Returns the greatest length that at least `quorum` witnesses have endorsed.
@@ -188,10 +214,29 @@ test "a witness counts once, for the most that it has endorsed" {
   expect [1, 2, 3, 4].map(quorum => tally.length_backed_by(quorum)) == [100, 60, 60, 0]
 }
 
-test "watching a quorum changes no answer" (endorsements: List<(u8, u8)>) {
+test "after a restart only new endorsements count, though the longest ever is still known" {
+  var tally = Tally.new(watched: each(none, some(1), some(2)))
+  tally.record(1, 100)
+  tally.record(2, 60)
+  tally.restart()
+  tally.record(1, 30)
+  expect [1, 2].map(quorum => tally.length_backed_by(quorum)) == [30, 0]
+
+  tally.restart()
+  tally.record(2, 80)
+  expect [1, 2].map(quorum => tally.length_backed_by(quorum)) == [80, 0]
+  expect [1, 2, 3].map(witness => tally.longest_ever(witness)) == [100, 80, 0]
+}
+
+test "watching a quorum changes no answer" (endorsements: List<(u8, u8)>, restart_at: u8) {
   quorum = each(1..=7)
   var plain = Tally.new(), watching = Tally.new(watched: quorum)
-  for (who, length) in endorsements {
+  for at, (who, length) in endorsements {
+    if at == restart_at {
+      plain.restart()
+      watching.restart()
+    }
+
     plain.record(who % 6, length % 10)
     watching.record(who % 6, length % 10)
     expect watching.length_backed_by(quorum) == plain.length_backed_by(quorum)

@@ -44,7 +44,7 @@ pub type Witness {
   claim @tally.length_of(@id) == 0
 
   // A longer count would back whichever history the witness was shown next.
-  claim every other: WitnessId { @tally.length_of(other) <= @shown.head.length }
+  claim every other: WitnessId { @tally.longest_ever(other) <= @shown.head.length }
 
   claim every method { @id == old @id }
 
@@ -65,14 +65,14 @@ pub type Witness {
 // `watched` changes only the speed: `corroborated_length` is quick for that quorum.
 pub fn Witness.new(id: WitnessId, watched: Quorum? = none) -> Witness {
   claim result.id == id and result.shown.head.length == 0 and result.evidence.held.is_empty()
-  claim every other: WitnessId { result.tally.length_of(other) == 0 }
+  claim every other: WitnessId { result.heard_from(other) == 0 }
 
   others = Quorum.of((watched else 1) - 1)
   Witness { id, shown: History.empty(), evidence: Evidence.new(), tally: Tally.new(others) }
 }
 
-// How much of the witness's own history it has heard `other` endorse.
-pub spec fn Witness.heard_from(self, other: WitnessId) -> Size { @tally.length_of(other) }
+// How much of the witness's own history it has ever heard `other` endorse, even before a restart.
+pub spec fn Witness.heard_from(self, other: WitnessId) -> Size { @tally.longest_ever(other) }
 
 pub spec fn Witness.endorses(self, checkpoint: Checkpoint) -> Bool {
   checkpoint.is_prefix_of(@shown.head) and @evidence.clears(checkpoint.length)
@@ -189,6 +189,26 @@ pub fn Witness.see(edit self, history: History) {
   } else if history.head.length > @shown.head.length {
     @shown = history
   }
+}
+
+// The witness has to hear its quorum again, and loses the answers that it had collected. It keeps
+// its proofs, or it would endorse a fork again. It also keeps how far it had agreed with each other
+// witness, or its next disagreement would cost everyone those entries.
+pub fn Witness.restart(edit self) {
+  claim every other: WitnessId {
+    @tally.length_of(other) == 0 and @heard_from(other) == (old self).heard_from(other)
+  }
+
+  claim identical(@shown, old @shown) and @evidence.held == old @evidence.held
+
+  // It endorses just what it did, and nobody else's word backs any of that.
+  claim @endorsed() == (old self).endorsed()
+  claim every quorum: Quorum {
+    @corroborated(quorum).length == if quorum == 1 { @endorsed().length } else { 0 }
+  }
+
+  @tally.restart()
+  @evidence.forget_answers()
 }
 
 // Describes the first `limit` entries at most.
@@ -309,6 +329,10 @@ pub fn Witness.receive(edit self, from: WitnessId, message: Message) -> Envelope
       == if other == from { max(before, @credit(from, message)) } else { before }
   }
 
+  claim every other: WitnessId {
+    @heard_from(other) == max((old self).heard_from(other), @tally.length_of(other))
+  }
+
   claim identical(@shown, old @shown)
 
   match message {
@@ -338,7 +362,7 @@ fn Witness.compare(edit self, from: WitnessId, digest: Digest) {
   if digest.seen.length > @shown.head.length { return }
 
   // The sender never changes sides, so its history still has what it was heard to endorse of ours.
-  agreed = @tally.length_of(from)
+  agreed = @tally.longest_ever(from)
   found = ForkProof.of(@shown.checkpoint(digest.seen.length), digest.seen, agreed) else return
   if digest.fork is some(given) and given.supersedes(found) { return }
   @evidence.hold(found, from, @shown)

@@ -312,3 +312,63 @@ test "no progress is lost when the fork comes straight after what one of them ha
   expect_no_progress_lost(10, [1, 9], [6, 0])
   expect_no_progress_lost(2, [6, 1], [0, 6])
 }
+
+test "a restarted witness counts only the endorsements that reach it afterwards" {
+  var witnesses = witnesses_shown([honest(), honest().shortened(30), honest()])
+  slow = witnesses[1].tick(0)
+  witnesses[1].see(honest())
+  talk(edit witnesses, 0, 1)
+  talk(edit witnesses, 0, 2)
+  witnesses[0].restart()
+  expect [1, 2, 3].map(quorum => witnesses[0].corroborated(quorum).length) == [100, 0, 0]
+
+  // A short endorsement doesn't bring back the longer one that was heard before.
+  for envelope in slow { _ = witnesses[0].receive(1, envelope.message) }
+  expect [1, 2, 3].map(quorum => witnesses[0].corroborated(quorum).length) == [100, 30, 0]
+
+  take_turn(edit witnesses, 0, 2)
+  expect [1, 2, 3].map(quorum => witnesses[0].corroborated(quorum).length) == [100, 100, 30]
+}
+
+test "a restarted witness keeps its proof, however far it had been narrowed" {
+  var witnesses = witnesses_shown([honest(), forked_at(70)])
+  for _ in 0..each(2, 4, 10) { take_turn(edit witnesses, 0, 1) }
+  before = witnesses[0].evidence.best()
+  witnesses[0].restart()
+  expect witnesses[0].evidence.best() == before and 64 <= witnesses[0].endorsed().length < 70
+
+  talk(edit witnesses, 0, 1)
+  expect witnesses[0].corroborated(2) == honest().checkpoint(69)
+}
+
+test "restarts don't let a disagreement cost what two witnesses had agreed" {
+  agreed = honest().shortened(60)
+  var witnesses = witnesses_shown([agreed, agreed])
+  talk(edit witnesses, 0, 1)
+  for _ in 0..each(1, 2) { witnesses[0].restart() }
+  witnesses[0].see(honest())
+  witnesses[1].see(forked_at(70))
+  for envelope in witnesses[1].tick(0) { _ = witnesses[0].receive(1, envelope.message) }
+  expect witnesses[0].endorsed() == agreed.head
+  expect witnesses[0].corroborated(2).length == 0
+}
+
+test "a restarted witness answers about what the log showed it, and not what it was told" {
+  agreed = honest().shortened(60)
+  var witnesses = witnesses_shown([agreed, agreed])
+  talk(edit witnesses, 0, 1)
+  witnesses[0].see(honest())
+  witnesses[1].see(forked_at(70))
+  talk(edit witnesses, 0, 1)
+  witnesses[0].see(forked_at(90))
+
+  // Its own history, a rival, an answer that it collected, and entries that its bisection skipped.
+  questions = [(honest(), 64), (forked_at(90), 64), (forked_at(70), 64), (forked_at(70), 32)].map(
+    ((history, length)) => Question { whole: history.head, length }
+  )
+  expect questions.all(question => witnesses[0].receive(1, :ask(question)) is not none)
+
+  witnesses[0].restart()
+  expect questions.map(question => witnesses[0].receive(1, :ask(question)) is not none)
+    == [true, true, false, false]
+}
