@@ -21,7 +21,7 @@ pub fn showings(scenario: Scenario, rounds: Int) -> List<Showing> {
       }
       :leave => is_present[event.witness] = false
       :come_back => is_present[event.witness] = true
-      :isolate(_) | :rejoin => {}
+      :isolate(_) | :rejoin | :restart => {}
     }
   }
 

@@ -29,4 +29,6 @@ test found_in {
   "show main to ann; leave bob; return bob; show late to bob" => (70, 1)
   "show main to ann; show late to bob; leave bob" => (70, 1)
   "show main to ann; isolate bob; show late to bob" => (70, 1)
+  "show main to ann; restart ann; show late to ann" => (70, 1)
+  "show main to ann; leave bob; restart bob; show late to bob" => none
 }

@@ -1,10 +1,10 @@
-// Reads the story of a run: who the witnesses are, what the log shows them, and who is away or
-// cut off when. README.md describes the format.
+// Reads the story of a run: who the witnesses are, what the log shows them, and who is away,
+// cut off or restarted when. README.md describes the format.
 import ./evidence { WitnessId }
 import ./log { Checkpoint, History }
 import ./network { Group, Round }
 
-pub type Action = show(History) | leave | come_back | isolate(Group) | rejoin
+pub type Action = show(History) | leave | come_back | isolate(Group) | rejoin | restart
 pub data Event { round: Round, witness: WitnessId, action: Action }
 
 // The events are in order of round, and then in the order in which they were written.
@@ -99,6 +99,7 @@ fn Parser.add_events(edit self, round: Round, words: [Str]) {
     ["return", _, ..] => (Action.come_back, words[1..])
     ["isolate", _, ..] => (Action.isolate(@new_group()), words[1..])
     ["rejoin", _, ..] => (Action.rejoin, words[1..])
+    ["restart", _, ..] => (Action.restart, words[1..])
     else => fail Mistake { reason: "expected {expected_form(words[0])}" }
   }
 
@@ -121,8 +122,9 @@ table expected_form(first_word: Str) -> Str {
   "return"    => "`return WITNESS...`"
   "isolate"   => "`isolate WITNESS...`"
   "rejoin"    => "`rejoin WITNESS...`"
-  "at"        => "`at ROUND` and then show, leave, return, isolate or rejoin"
-  else        => "witnesses, history, show, leave, return, isolate, rejoin or at"
+  "restart"   => "`restart WITNESS...`"
+  "at"        => "`at ROUND` and then show, leave, return, isolate, rejoin or restart"
+  else        => "witnesses, history, show, leave, return, isolate, rejoin, restart or at"
 }
 
 fn Parser.history(self, name: Str) -> History {

@@ -10,6 +10,7 @@ test "every kind of line is read, and events are put in order" {
     at 5 leave cat bob
     show main@40 to ann
     at 5 show evil to bob
+    at 5 restart ann
     """)
 
   main = History.empty().branch("main", 1, 100)
@@ -21,6 +22,7 @@ test "every kind of line is read, and events are put in order" {
     Event { round: 5, witness: 2, action: :leave },
     Event { round: 5, witness: 1, action: :leave },
     Event { round: 5, witness: 1, action: :show(evil) },
+    Event { round: 5, witness: 0, action: :restart },
     Event { round: 9, witness: 2, action: :come_back },
   ]
 }
@@ -59,7 +61,7 @@ test mistake_in {
   "show main to bob"                => "line 3: no witness is named bob"
   "show main ann"                   => "line 3: expected `show HISTORY[@LENGTH] to WITNESS...`"
   "at 0 leave ann"                  => `line 3: expected a number from 1 to 2^56, but got "0"`
-  "at 5"                            => "line 3: expected `at ROUND` and then show, leave, return, isolate or rejoin"
+  "at 5"                            => "line 3: expected `at ROUND` and then show, leave, return, isolate, rejoin or restart"
   "leave"                           => "line 3: expected `leave WITNESS...`"
   "return"                          => "line 3: expected `return WITNESS...`"
   "isolate"                         => "line 3: expected `isolate WITNESS...`"
@@ -68,9 +70,12 @@ test mistake_in {
   "rejoin bob"                      => "line 3: no witness is named bob"
   "at 0 isolate ann"                => `line 3: expected a number from 1 to 2^56, but got "0"`
   "rejoin ann ann"                  => "accepted"
+  "restart"                         => "line 3: expected `restart WITNESS...`"
+  "at 0 restart ann"                => `line 3: expected a number from 1 to 2^56, but got "0"`
+  "restart ann ann"                 => "accepted"
   "at 5 witnesses bob"              => "line 3: expected `witnesses NAME...` on a line of its own"
   "history e"                       => "line 3: expected `history NAME LENGTH [forks NAME at ENTRY]` on a line of its own"
-  "dance"                           => "line 3: expected witnesses, history, show, leave, return, isolate, rejoin or at"
+  "dance"                           => "line 3: expected witnesses, history, show, leave, return, isolate, rejoin, restart or at"
 }
 
 expect mistake_in("history e 72057594037927937").contains("expected a number from 1 to 2^56")

@@ -118,6 +118,7 @@ fn Simulation.apply_events(edit self) {
       :come_back => @is_present[event.witness] = true
       :isolate(group) => @network.move_to(event.witness, group)
       :rejoin => @network.move_to(event.witness, none)
+      :restart => @witnesses[event.witness].restart()
     }
   }
 }
