@@ -1012,7 +1012,7 @@ test "a restart changes no message, and isn't traced" with scenarios {
 
 // A run of three witnesses, of whom w0 starts on main and w1 on a late fork.
 const run_length = 16
-type Deed = show(Face, Length) | leave | come_back | isolate | rejoin
+type Deed = show(Face, Length) | leave | come_back | isolate | rejoin | restart
 type Face = main | late | early
 type Length = Int where 0 <= it <= 8
 type When = Int where 1 <= it <= run_length
@@ -1026,7 +1026,7 @@ fn story_of(lines: [Line]) -> Text {
     words: Text = match line.deed {
       :show(face, length) => "show {face.name}@{length} to"
       :come_back => "return"
-      :leave | :isolate | :rejoin => "{line.deed}".trim_prefix(":")
+      :leave | :isolate | :rejoin | :restart => "{line.deed}".trim_prefix(":")
     }
 
     "at {line.round} {words} w{line.who}\n"

@@ -12,10 +12,11 @@ type Name = main | second | third | fourth
 
 type Who = Int where 0 <= it < witness_count
 type Length = Int where 0 <= it <= 12
-type Deed = show(Name, Length) | show_all(Name) | leave | come_back
+type Deed = show(Name, Length) | show_all(Name) | leave | come_back | restart
 data Step { wait: Wait, who: Who, deed: Deed }
 type Wait = Int where 0 <= it <= 4
 type Steps = List<Step> where it.size <= 16
+type Restarts = List<(Wait, Who)> where it.size <= 16
 type Loss = Int where 0 <= it <= 70
 type Delay = Int where 1 <= it <= 4
 
@@ -84,6 +85,9 @@ type Trial {
   endorsable: List<List<Int?>> = [],
   // For each witness, the most of its own history that it has heard each other endorse.
   heard: List<List<Int>> = List.filled(witness_count, List.filled(witness_count, 0)),
+  // The same, but only since its last restart.
+  counted: List<List<Int>> = List.filled(witness_count, List.filled(witness_count, 0)),
+  has_restarted: List<Bool> = List.filled(witness_count, false),
   // For each witness, how many entries nothing that it has been shown or sent may cost it.
   spared: List<Int> = List.filled(witness_count, 12),
 }
@@ -135,13 +139,13 @@ fn Deed.shown(self) -> (Name, Int)? {
   match self {
     :show(name, length) => (name, length)
     :show_all(name) => (name, 12)
-    :leave | :come_back => none
+    :leave | :come_back | :restart => none
   }
 }
 
 fn Deed.words(self) -> Text {
   if @shown() is some((name, length)) { return "show {name.name}@{length} to" }
-  if self is :leave { "leave" } else { "return" }
+  if self is :come_back { "return" } else { "{self}".trim_prefix(":") }
 }
 
 fn Trial.spare_only(edit self, id: WitnessId, length: Int) {
@@ -150,6 +154,11 @@ fn Trial.spare_only(edit self, id: WitnessId, length: Int) {
 
 fn Trial.take_step(edit self, step: Step) {
   if step.deed is :leave | :come_back { @is_present[step.who] = step.deed is :come_back }
+  if step.deed is :restart {
+    @counted[step.who] = List.filled(witness_count, 0)
+    @has_restarted[step.who] = true
+  }
+
   if step.deed.shown() is some((name, length)) and @is_present[step.who] {
     entries = @forks.entries(name, length)
     if first_difference(entries, @kept[step.who]) is some(fork) {
@@ -191,6 +200,7 @@ fn Trial.overhear(edit self, envelope: Envelope) {
 
   if @is_present[to] and @kept[to].first_items(endorsed.size) == endorsed {
     @heard[to][from] = max(@heard[to][from], endorsed.size)
+    @counted[to][from] = max(@counted[to][from], endorsed.size)
   }
 }
 
@@ -220,7 +230,7 @@ fn Trial.corroborated(self, id: WitnessId, quorum: Int) -> List<Name> {
   var entries = @endorsed(id)
   while not entries.is_empty() {
     others =
-      @heard[id].count(length => length >= entries.size) - Int(@heard[id][id] >= entries.size)
+      @counted[id].count(length => length >= entries.size) - Int(@counted[id][id] >= entries.size)
     if 1 + others >= quorum { break }
     _ = entries.pop()
   }
@@ -255,11 +265,16 @@ fn Trial.play_round(edit self) {
     if @is_present[id] { min(@kept[id].size, (@fork_held[id] else 13) - 1) } else { none }
   }))
 
+  best_before = @simulation.witnesses.map(witness => witness.evidence.best())
   @simulation.play_round()
   expect @simulation.missed == missed
   is_honest = earliest_fork(@ever_shown()) is none
   for id, witness in @simulation.witnesses {
     if is_honest { expect witness.evidence.held.is_empty() }
+    if best_before[id] is some(best) {
+      expect witness.evidence.best() is some(now) and now.rank() <= best.rank()
+    }
+
     for held in witness.evidence.held {
       fork = @fork_of(held.fork)
       expect held.fork.left.length == held.fork.right.length and held.fork.agreed < fork
@@ -406,20 +421,22 @@ test "a fork among those who stay in one group is proved to all of them" (
 }
 
 // For 20 rounds before the story, the log shows everyone entries that come before all its forks.
-fn Trial.after_agreeing(departure: Departure, story: Story, weather: Weather) -> Trial {
+// The `interlude` comes between the two.
+fn Trial.after_agreeing(
+  departure: Departure,
+  story: Story,
+  weather: Weather,
+  interlude: [Step] = [],
+) -> Trial {
   forks = story.forks
   common = min(forks.second, min(forks.third, forks.fourth)) - 1
   showing = List.filled_by(witness_count, who => Step { wait: 0, who, deed: :show(:main, common) })
   pause = List.filled_by(witness_count, who => Step { wait: 4, who, deed: :come_back })
-  Trial(story.with_departure(departure), weather, everyone_returns: false, prelude: showing + pause)
+  prelude = showing + pause + interlude
+  Trial(story.with_departure(departure), weather, everyone_returns: false, prelude: prelude)
 }
 
-test "nobody ever stops endorsing entries that all had heard each other endorse" (
-  departure: Departure,
-  story: Story,
-  weather: Weather,
-) {
-  var trial = Trial.after_agreeing(departure, story, weather)
+fn expect_agreed_entries_kept(take trial: Trial) {
   for _ in 0..20 { trial.play_round() }
   everyone = trial.present()
   agreed = everyone
@@ -430,9 +447,39 @@ test "nobody ever stops endorsing entries that all had heard each other endorse"
   while trial.simulation.round < trial.last_round + 20 {
     trial.play_round()
     for witness in trial.simulation.witnesses {
-      expect witness.corroborated(witness_count).length >= agreed
+      expect witness.endorsed().length >= agreed
+      if not trial.has_restarted[witness.id] {
+        expect witness.corroborated(witness_count).length >= agreed
+      }
     }
   }
+}
+
+test "nobody ever stops endorsing entries that all had heard each other endorse" (
+  departure: Departure,
+  story: Story,
+  weather: Weather,
+) {
+  expect_agreed_entries_kept(Trial.after_agreeing(departure, story, weather))
+}
+
+test "nobody stops endorsing what all had agreed, even if all restart before the log forks" (
+  departure: Departure,
+  story: Story,
+  weather: Weather,
+) {
+  restarts = List.filled_by(witness_count, who => Step { wait: 0, who, deed: :restart })
+  expect_agreed_entries_kept(Trial.after_agreeing(departure, story, weather, restarts))
+}
+
+test "however often they restart as they bisect, each ends up with the exact proof and its quorum" (
+  restarts: Restarts,
+  story: Story,
+  weather: Weather,
+) {
+  steps = restarts.map(((wait, who)) => Step { wait, who, deed: :restart })
+  var trial = Trial(Story { ..story, steps }, weather, everyone_returns: true)
+  trial.settle(now => now.is_resolved())
 }
 
 data Glimpse { wait: Wait, who: Who, length: Length?, is_leaving: Bool }
