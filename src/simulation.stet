@@ -111,15 +111,35 @@ pub fn Simulation.play_round(edit self) {
 }
 
 fn Simulation.apply_events(edit self) {
-  while @upcoming.last()?.round == @round and @upcoming.pop() is some(event) {
-    match event.action {
-      :show(history) => if @is_present[event.witness] { @witnesses[event.witness].see(history) }
-      :leave => @is_present[event.witness] = false
-      :come_back => @is_present[event.witness] = true
-      :isolate(group) => @network.move_to(event.witness, group)
-      :rejoin => @network.move_to(event.witness, none)
-      :restart => @witnesses[event.witness].restart()
+  while @upcoming.last()?.round == @round { @apply_next_event() }
+}
+
+fn Simulation.apply_next_event(edit self) {
+  proved require not @upcoming.is_empty()
+
+  // A witness that restarts counts nobody, present or not. Everyone else counts all that they did.
+  spec next = (old @upcoming)[old @upcoming.size - 1]
+  claim every id, witness in @witnesses {
+    every other: WitnessId {
+      before = (old @witnesses)[id].counted_from(other)
+      witness.counted_from(other)
+        == if next.action is :restart and id == next.witness { 0 } else { before }
     }
+  }
+
+  // A restart moves nobody, and leaves the messages that are on their way alone.
+  claim if next.action is :restart {
+    identical(@network, old @network) and @is_present == old @is_present
+  }
+
+  event = @upcoming.pop() else panic("an event is due")
+  match event.action {
+    :show(history) => if @is_present[event.witness] { @witnesses[event.witness].see(history) }
+    :leave => @is_present[event.witness] = false
+    :come_back => @is_present[event.witness] = true
+    :isolate(group) => @network.move_to(event.witness, group)
+    :rejoin => @network.move_to(event.witness, none)
+    :restart => @witnesses[event.witness].restart()
   }
 }
 

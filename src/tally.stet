@@ -160,6 +160,15 @@ pub fn Tally.restart(edit self) {
   }
 
   for witness, length in @longest {
+    invariant every other: WitnessId {
+      (@retired.get(other) else 0)
+        == if _rest.has(other) {
+          (old @retired).get(other) else 0
+        } else {
+          (old self).longest_ever(other)
+        }
+    }
+
     @retired[witness] = max(length, @retired.get(witness) else 0)
   }
 

@@ -74,6 +74,9 @@ pub fn Witness.new(id: WitnessId, watched: Quorum? = none) -> Witness {
 // How much of the witness's own history it has ever heard `other` endorse, even before a restart.
 pub spec fn Witness.heard_from(self, other: WitnessId) -> Size { @tally.longest_ever(other) }
 
+// How much of that counts toward a quorum, since it was heard after the last restart.
+pub spec fn Witness.counted_from(self, other: WitnessId) -> Size { @tally.length_of(other) }
+
 pub spec fn Witness.endorses(self, checkpoint: Checkpoint) -> Bool {
   checkpoint.is_prefix_of(@shown.head) and @evidence.clears(checkpoint.length)
 }
@@ -196,7 +199,7 @@ pub fn Witness.see(edit self, history: History) {
 // witness, or its next disagreement would cost everyone those entries.
 pub fn Witness.restart(edit self) {
   claim every other: WitnessId {
-    @tally.length_of(other) == 0 and @heard_from(other) == (old self).heard_from(other)
+    @counted_from(other) == 0 and @heard_from(other) == (old self).heard_from(other)
   }
 
   claim identical(@shown, old @shown) and @evidence.held == old @evidence.held
@@ -330,7 +333,7 @@ pub fn Witness.receive(edit self, from: WitnessId, message: Message) -> Envelope
   }
 
   claim every other: WitnessId {
-    @heard_from(other) == max((old self).heard_from(other), @tally.length_of(other))
+    @heard_from(other) == max((old self).heard_from(other), @counted_from(other))
   }
 
   claim identical(@shown, old @shown)
