@@ -372,3 +372,17 @@ test "a restarted witness answers about what the log showed it, and not what it 
   expect questions.map(question => witnesses[0].receive(1, :ask(question)) is not none)
     == [true, true, false, false]
 }
+
+test "a restarted witness has to bisect a stale copy of its proof again, but keeps the exact one" {
+  var witnesses = witnesses_shown([honest(), forked_at(70), honest()])
+  for envelope in witnesses[1].tick(2) { _ = witnesses[2].receive(1, envelope.message) }
+  talk(edit witnesses, 0, 1)
+  witnesses[0].restart()
+  away = replace(edit witnesses[1], Witness.new(1))
+  talk(edit witnesses, 0, 2)
+  expect witnesses[0].evidence.best()?.length() == 70 and witnesses[0].endorsed().length == 0
+
+  witnesses[1] = away
+  talk(edit witnesses, 0, 1)
+  expect witnesses[0].endorsed() == honest().checkpoint(69)
+}

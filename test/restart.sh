@@ -1,0 +1,30 @@
+#!/bin/sh
+# 1,000 witnesses on two histories of 2^56 entries all restart while they bisect, and again once the
+# fork is proved. They keep the proof, and the default rounds leave time to get their quorum back.
+set -eu
+
+longest=72057594037927936
+{
+  echo "history main $longest"
+  echo "history evil $longest forks main at 123456789012"
+  for n in $(seq 1000); do
+    if [ $((n % 2)) = 0 ]; then side=main; else side=evil; fi
+    echo "witnesses w$n"
+    echo "show $side@$((longest - n * 987654321987)) to w$n"
+  done
+  for round in 20 40 1500; do echo "at $round restart" $(seq -f 'w%g' 1000); done
+} > story
+
+# Takes what every witness should count as corroborated, and then any options.
+expect_corroborated() {
+  corroborated=$1
+  shift
+  code=0
+  "$PROGRAM" story "$@" > out || code=$?
+  test "$code" = 1
+  test "$(grep -cE " main@123456789011 +$corroborated +entry 123456789012\$" out)" = 1000
+}
+
+expect_corroborated main@123456789011 --rounds 1499
+expect_corroborated nothing --rounds 1500
+expect_corroborated main@123456789011
