@@ -57,11 +57,19 @@ rounds count from 1, up to 2^56, and a line without `at` happens in round 1.
     at 20 isolate bob cat                # into a new group of their own
     at 50 rejoin cat                     # back to the main group
     at 80 return bob
+    at 200 restart bob cat               # they have to hear their quorum again
 
 Everyone starts in one main group. A message that isn't lost is *blocked* if its sender and recipient
 are in different groups when it's sent, or when it's due. The log still reaches every group. The
 report marks those who end outside the main group with "(isolated)", and if the scenario has an
 `isolate` line, it counts the blocked messages.
+
+A witness that restarts counts toward a quorum only itself and the endorsements that reach it from
+then on, so restarts can lower a history's row. It keeps what the log showed it. It also keeps its
+proofs and how far it had agreed with each other witness, so that it never endorses a fork again, and
+a later one doesn't cost those entries. It forgets the answers that its bisections collected. A restart
+takes no time, applies to an absent witness too, and the others go on counting what they had heard
+from it. Stop the run with `--rounds` to see whether the witness has its corroboration back by then.
 
 ## Exposure
 The report says where the witnesses ended up. `--exposure` adds what the fork cost on the way:
@@ -87,7 +95,8 @@ Every witness is judged at the end of every round, present or not. *warned* is t
 which it held any proof. It's *exposed* in a round if what it counts as corroborated includes that
 entry, on any side, even before the second side was shown. *trusted* is the longest checkpoint that it
 counted so, *first* and *last* are its first and last exposed rounds, and *rounds* is how many there
-were, without any gaps. The verdict and the exit code still come only from what witnesses proved.
+were, leaving out any gaps, such as one after a restart. The verdict and the exit code still come only
+from what witnesses proved.
 
 ## How it works
 Each round, a witness sends a random partner its checkpoint, its endorsement and its best proof, and
@@ -109,7 +118,8 @@ With two histories of 2^56 entries, 1,000 witnesses take about 12 seconds, and 5
 minutes and 1.6 GB. Most of that is waiting for the last endorsements, which `--rounds` can cut short.
 `--exposure` adds up to a fifth, whether or not the fork is found, or about half if the log keeps
 growing. While it shows each of the 1,000 a new and different length every 100 rounds, those rounds
-take two and a half times as long.
+take two and a half times as long. Restarting all 1,000 adds little time to a round, and takes their
+memory from about 70 MB to 120 MB.
 
 Three kinds of scenario are slow:
 - A log with many faces that all fork early, since each pair is bisected separately. 100 witnesses
@@ -120,12 +130,14 @@ Three kinds of scenario are slow:
 - A very late event, since every round before it is played. One in round 2^56 is never reached.
 
 ## What's proved
-These hold for one witness, whatever messages it gets, and in whatever order, so long as each sender
-keeps to one history. That every sender in a run does so is proved too.
+These hold for one witness, whatever messages it gets, in whatever order, and however often it
+restarts, so long as each sender keeps to one history. That every sender in a run does so is proved
+too.
 - Every proof has two different checkpoints of the same length, which can't both come from one
   history. Its range contains the first entry where its two histories differ.
 - Finding that it disagrees with another witness never costs a witness the entries that it has heard
-  that one endorse. A proof that it's passed costs it nothing before that proof's range.
+  that one endorse, even before a restart. A proof that it's passed costs it nothing before that
+  proof's range.
 - A checkpoint that's only behind or ahead of a witness's own never gives it a proof.
 - Once a witness has received a proof, or gossip that differs from its own checkpoint of that
   length, it never again endorses or counts as corroborated anything at or beyond that fork, even if
@@ -133,8 +145,10 @@ keeps to one history. That every sender in a run does so is proved too.
   what it showed that witness, and there the witness loses nothing before the first differing entry.
 - A witness endorses all that it has accepted from the log, as far as that's known to come before
   every fork that it holds a proof of. It counts as corroborated just as much of that as it has
-  heard a quorum of different witnesses endorse. An endorsement counts only if it's of entries that
-  the witness has when it arrives, and a later message never takes it back.
+  heard a quorum of different witnesses endorse since it last restarted. An endorsement counts only
+  if it's of entries that the witness has when it arrives, and a later message never takes it back.
+- A restart leaves a witness's history, proofs and endorsement as they were. Straight after one, it
+  has nothing corroborated unless the quorum is 1.
 - A witness writes only in its own name. On its turn it sends its partner all that it endorses, and
   it replies to gossip and answers questions about its own history. The proof that it passes on is
   the best that it holds: the shortest, and of those the narrowest. On its turn, it also passes on
@@ -158,6 +172,8 @@ These hold for a whole run, whatever the scenario, the losses and the delays, an
   A run counts as having found a fork just when some witness holds a proof, present or not.
 - A message to a witness in another group is never put on its way. Of the messages that are due, just
   those whose sender and recipient are then in one group arrive, and the rest are counted as blocked.
+- A restart empties the count of the witness that it names, present or not, and no event changes
+  anyone else's. It changes nobody's group or absence, and no message that's on its way.
 
 These hold for the exposure.
 - Of all the histories that it's told the log showed, no two differ before its entry, and it has no
@@ -179,7 +195,10 @@ take as given that witnesses are honest, and that checkpoints are equal just whe
   earliest fork's exact entry, and is corroborated as far as it can be. These have five witnesses and
   four histories of 12 entries, and larger cases are tested by example. Where they're split into
   groups, a fork within a group is proved to all who stay in it, and once all have rejoined and come
-  back, each has the earliest fork's exact entry.
+  back, each has the earliest fork's exact entry. Witnesses restart in these too, so that a restarted
+  witness gets its corroboration back is only tested.
+- That a restarted witness forgets the answers that it had collected, and still answers about a
+  contradicting history that the log showed it.
 - That a witness answers about a history that contradicts its own, and about the agreed entries that
   its bisection skipped, so that a wider one can finish after its source has left.
 - That the default number of rounds is enough. It makes a miss unlikely, and not impossible.
