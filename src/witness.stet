@@ -384,7 +384,7 @@ pub proof fn quorum_is_among(
 ) {
   require checkpoint.length > 0, witness.has_quorum_for(checkpoint, quorum), ids.has(witness.id)
   require every other: WitnessId {
-    if witness.heard_from(other) >= checkpoint.length { ids.has(other) }
+    if witness.counted_from(other) >= checkpoint.length { ids.has(other) }
   }
 
   claim ids.size >= quorum
