@@ -132,12 +132,12 @@ Three kinds of scenario are slow:
 ## What's proved
 These hold for one witness, whatever messages it gets, in whatever order, and however often it
 restarts, so long as each sender keeps to one history. That every sender in a run does so is proved
-too.
+too. An endorsement counts as *heard* only if the witness has all of its entries when it arrives.
 - Every proof has two different checkpoints of the same length, which can't both come from one
   history. Its range contains the first entry where its two histories differ.
 - Finding that it disagrees with another witness never costs a witness the entries that it has heard
-  that one endorse, even before a restart. A proof that it's passed costs it nothing before that
-  proof's range.
+  that one endorse, even if it has restarted since. A proof that another witness passes to it costs
+  it nothing before that proof's range, though the range may start at entry 1.
 - A checkpoint that's only behind or ahead of a witness's own never gives it a proof.
 - Once a witness has received a proof, or gossip that differs from its own checkpoint of that
   length, it never again endorses or counts as corroborated anything at or beyond that fork, even if
@@ -145,10 +145,11 @@ too.
   what it showed that witness, and there the witness loses nothing before the first differing entry.
 - A witness endorses all that it has accepted from the log, as far as that's known to come before
   every fork that it holds a proof of. It counts as corroborated just as much of that as it has
-  heard a quorum of different witnesses endorse since it last restarted. An endorsement counts only
-  if it's of entries that the witness has when it arrives, and a later message never takes it back.
-- A restart leaves a witness's history, proofs and endorsement as they were. Straight after one, it
-  has nothing corroborated unless the quorum is 1.
+  heard a quorum endorse since it last restarted, counting itself and each other witness once. A
+  later message never takes an endorsement back.
+- Straight after a restart, a witness's history, proofs and endorsement are as they were, and it has
+  nothing corroborated unless the quorum is 1. The restart can still cost it entries later: an old,
+  wider proof of the same fork holds its endorsement back for as long as nobody can narrow it again.
 - A witness writes only in its own name. On its turn it sends its partner all that it endorses, and
   it replies to gossip and answers questions about its own history. The proof that it passes on is
   the best that it holds: the shortest, and of those the narrowest. On its turn, it also passes on
@@ -165,20 +166,23 @@ These hold for a whole run, whatever the scenario, the losses and the delays, an
   row, has been endorsed by a quorum of different witnesses. Each of them has sent that endorsement
   by then, or endorses it still.
 - A history's row has the most of it that any witness has corroborated, but stops where the two sides
-  of the reported proof, or of any that a present witness holds, are no longer known to agree.
+  of the reported proof, or of any that a present witness holds, are no longer known to agree. So a
+  row can pass a fork that only an absent witness has a proof of.
 - The default quorum is more than half of the witnesses. With such a quorum, two rows never vouch
   for different sides of a fork, even one that nobody has found.
-- The proof that's picked for the report is one that a witness holds, and nobody holds a better one.
-  A run counts as having found a fork just when some witness holds a proof, present or not.
+- The report's proof is the best that any witness holds. A longer, unfinished one may still be of an
+  earlier fork. A run counts as having found a fork just when some witness holds a proof, present or
+  not.
 - A message to a witness in another group is never put on its way. Of the messages that are due, just
   those whose sender and recipient are then in one group arrive, and the rest are counted as blocked.
-- A restart empties the count of the witness that it names, present or not, and no event changes
-  anyone else's. It changes nobody's group or absence, and no message that's on its way.
+- A witness that restarts, present or not, stops counting the endorsements that it had heard. No
+  other event makes a witness forget any. A restart changes nobody's group or absence, and no message
+  that's on its way.
 
 These hold for the exposure.
-- Of all the histories that it's told the log showed, no two differ before its entry, and it has no
-  entry only if no two differ at all. Its round is that of the first history to differ there from an
-  earlier one. Working out which histories were shown, and in what order, is only tested.
+- Its entry is the earliest at which two of the histories shown differ, and there's none only if no
+  two differ. Its round is the first by which both sides of that entry had been shown. Working out
+  which histories were shown, and in what order, is only tested.
 - Each time that a witness is judged, it's by whether it holds a proof and by what it counts as
   corroborated, just as in a report. Its warning, the length that it trusted, and its first, last and
   number of exposed rounds sum up just those judgments. That it's judged once a round, with the
@@ -195,8 +199,8 @@ take as given that witnesses are honest, and that checkpoints are equal just whe
   earliest fork's exact entry, and is corroborated as far as it can be. These have five witnesses and
   four histories of 12 entries, and larger cases are tested by example. Where they're split into
   groups, a fork within a group is proved to all who stay in it, and once all have rejoined and come
-  back, each has the earliest fork's exact entry. Witnesses restart in these too, so that a restarted
-  witness gets its corroboration back is only tested.
+  back, each has the earliest fork's exact entry.
+- That a restarted witness gets its corroboration back, in those same scenarios.
 - That a restarted witness forgets the answers that it had collected, and still answers about a
   contradicting history that the log showed it.
 - That a witness answers about a history that contradicts its own, and about the agreed entries that
