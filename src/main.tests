@@ -1002,6 +1002,38 @@ test "a witness that restarts after a fork was proved doesn't endorse it again" 
   })
 }
 
+test "restarted witnesses finish the bisection of one who returns with an old copy of it"
+    with scenarios {
+  story = """
+    witnesses ann bob cat dan
+    history main 1000
+    history evil 1000 forks main at 613
+    show main to ann bob cat
+    show evil to dan
+    at 4 leave cat
+    at 200 leave dan
+    at 300 restart ann bob
+    at 400 return cat
+    """
+  report = """
+    FORK at entry 613.
+    The log showed both evil@613 and main@613, which differ only in that entry.
+
+    history  entries  corroborated
+    main        1000           612
+    evil        1000           612
+
+    witness       shown      endorses  corroborated  proof
+    ann           main@1000  main@612  main@612      entry 613
+    bob           main@1000  main@612  main@612      entry 613
+    cat           main@1000  main@612  main@612      entry 613
+    dan (absent)  evil@1000  main@612  main@612      entry 613
+
+    1,408 rounds, with a quorum of 3. 6,411 messages sent, 1,361 lost, 1,279 missed by absent witnesses.
+    """
+  expect_report("", story, 1, report)
+}
+
 test "a restart changes no message, and isn't traced" with scenarios {
   story = "witnesses ann bob cat\n{two_histories}show main to ann bob cat\n"
   with_tool(() => {
