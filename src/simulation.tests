@@ -482,6 +482,35 @@ test "however often they restart as they bisect, each ends up with the exact pro
   trial.settle(now => now.is_resolved())
 }
 
+test "restarts never change what anyone endorses or can prove" (
+  restarts: Restarts,
+  departure: Departure,
+  story: Story,
+  weather: Weather,
+  moves: Moves,
+) {
+  trial = Trial(story.with_departure(departure), weather, everyone_returns: false, moves: moves)
+  var events = trial.script.events.filter(event => event.action is not :restart), round = 1
+  conditions = Conditions { loss: weather.loss, max_delay: weather.max_delay }
+  var steady = Simulation.new(Scenario { ..trial.script, events }, conditions, weather.seed)
+  for (wait, witness) in restarts {
+    round += wait
+    events.push(Event { round, witness, action: :restart })
+  }
+
+  script = Scenario { ..trial.script, events: events.sorted_by(event => event.round) }
+  var restarting = Simulation.new(script, conditions, weather.seed)
+  for _ in 0..max(round, trial.last_round) + 20 {
+    steady.play_round()
+    restarting.play_round()
+    expect restarting.network.sent == steady.network.sent
+    for id, witness in restarting.witnesses {
+      expect witness.endorsed() == steady.witnesses[id].endorsed()
+      expect witness.evidence.held == steady.witnesses[id].evidence.held
+    }
+  }
+}
+
 data Glimpse { wait: Wait, who: Who, length: Length?, is_leaving: Bool }
 type Glimpses = List<Glimpse> where it.size <= 16
 

@@ -202,7 +202,8 @@ pub fn Witness.restart(edit self) {
     @counted_from(other) == 0 and @heard_from(other) == (old self).heard_from(other)
   }
 
-  claim identical(@shown, old @shown) and @evidence.held == old @evidence.held
+  // That count is all that it costs.
+  claim identical(self, Witness { ..old self, tally: @tally })
 
   // It endorses just what it did, and nobody else's word backs any of that.
   claim @endorsed() == (old self).endorsed()
