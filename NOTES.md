@@ -1,11 +1,7 @@
 # Notes
 
 ## Open questions about the spec
-- Should a restart also cost a witness its proofs, and what it had agreed with each other witness?
-  The ticket says that it "forgets what it had heard from them". But without its proofs it would
-  endorse a fork again and undo its bisections (rules 3 and 7), and without what it had agreed, its
-  next disagreement would cost everyone those entries (rule 8). The ticket doesn't name those rules,
-  so it keeps both, and neither counts toward a quorum.
+None.
 
 ## Rules that must always hold
 1. A witness that is merely behind is never treated as evidence of a fork.
@@ -30,6 +26,7 @@
 11. Groups, restarts and the exposure change nothing in a run that doesn't use them, seed for seed.
 12. After a restart, a witness counts toward a quorum only itself and the endorsements that reach it
     from then on.
+13. With the same seed and `--rounds`, restarts never change what anyone endorses or can prove.
 
 ## Other rules that a user would notice
 - Only the log lies. Witnesses are honest, but may be absent.
@@ -49,9 +46,6 @@
 - An endorsement that has been heard goes on counting after its witness leaves, restarts or endorses
   less. A witness only counts those that it hears first-hand, and that are no longer than its own
   history. That goes for where a range starts, as well as for a quorum.
-- A restarted witness keeps every history that the log showed it, and its proofs as far as they were
-  narrowed, with whom to ask about each. It forgets the answers that it had collected. So it can't
-  pass them on, and has to bisect a wider copy of a proof again, if anyone is left to answer.
 - A restart takes no time, and nobody is told of it. Messages on their way to or from the witness
   carry on, and it takes its turn that round. It stays in its group, and if it's absent, stays absent.
 - A history's row has the most of it that any witness counts a quorum for when the run stops, so

@@ -65,11 +65,11 @@ report marks those who end outside the main group with "(isolated)", and if the 
 `isolate` line, it counts the blocked messages.
 
 A witness that restarts counts toward a quorum only itself and the endorsements that reach it from
-then on, so restarts can lower a history's row. It keeps what the log showed it. It also keeps its
-proofs and how far it had agreed with each other witness, so that it never endorses a fork again, and
-a later one doesn't cost those entries. It forgets the answers that its bisections collected. A restart
-takes no time, applies to an absent witness too, and the others go on counting what they had heard
-from it. Stop the run with `--rounds` to see whether the witness has its corroboration back by then.
+then on, so restarts can lower a history's row. That's all that it loses. It keeps what the log showed
+it, its proofs, the answers that it collected and how far it had agreed with each other witness, and
+none of these counts toward a quorum. A restart takes no time, applies to an absent witness too, and
+the others go on counting what they had heard from it. Stop the run with `--rounds` to see whether the
+witness has its corroboration back by then.
 
 ## Exposure
 The report says where the witnesses ended up. `--exposure` adds what the fork cost on the way:
@@ -147,9 +147,9 @@ too. An endorsement counts as *heard* only if the witness has all of its entries
   every fork that it holds a proof of. It counts as corroborated just as much of that as it has
   heard a quorum endorse since it last restarted, counting itself and each other witness once. A
   later message never takes an endorsement back.
-- Straight after a restart, a witness's history, proofs and endorsement are as they were, and it has
-  nothing corroborated unless the quorum is 1. The restart can still cost it entries later: an old,
-  wider proof of the same fork holds its endorsement back for as long as nobody can narrow it again.
+- A restart leaves a witness's history, proofs, answers and endorsement as they were, and how far it
+  had agreed with each other witness. Straight after one, it has nothing corroborated unless the
+  quorum is 1.
 - A witness writes only in its own name. On its turn it sends its partner all that it endorses, and
   it replies to gossip and answers questions about its own history. The proof that it passes on is
   the best that it holds: the shortest, and of those the narrowest. On its turn, it also passes on
@@ -201,8 +201,8 @@ take as given that witnesses are honest, and that checkpoints are equal just whe
   groups, a fork within a group is proved to all who stay in it, and once all have rejoined and come
   back, each has the earliest fork's exact entry.
 - That a restarted witness gets its corroboration back, in those same scenarios.
-- That a restarted witness forgets the answers that it had collected, and still answers about a
-  contradicting history that the log showed it.
+- That with the same seed, a run with restarts and one without have the same endorsements and proofs
+  in every round.
 - That a witness answers about a history that contradicts its own, and about the agreed entries that
   its bisection skipped, so that a wider one can finish after its source has left.
 - That the default number of rounds is enough. It makes a miss unlikely, and not impossible.

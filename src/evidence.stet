@@ -110,14 +110,6 @@ pub fn Evidence.learn(edit self, answer: Answer) {
   if start.head.length <= answer.prefix.length { @keep_start(answer.prefix, start) }
 }
 
-// Leaves just the proofs, and what the log itself showed.
-pub fn Evidence.forget_answers(edit self) {
-  claim @held == old @held and identical(@rivals, old @rivals)
-
-  @answers = Map()
-  @starts = Map()
-}
-
 fn Evidence.keep_start(edit self, whole: Checkpoint, start: History) {
   proved require start.head.is_prefix_of(whole)
 

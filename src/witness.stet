@@ -194,9 +194,9 @@ pub fn Witness.see(edit self, history: History) {
   }
 }
 
-// The witness has to hear its quorum again, and loses the answers that it had collected. It keeps
-// its proofs, or it would endorse a fork again. It also keeps how far it had agreed with each other
-// witness, or its next disagreement would cost everyone those entries.
+// The witness has to hear its quorum again. It keeps its proofs, or it would endorse a fork again.
+// It also keeps its answers and how far it had agreed with each other witness, or an old copy of a
+// proof, or its next disagreement, would cost everyone entries that come before the fork.
 pub fn Witness.restart(edit self) {
   claim every other: WitnessId {
     @counted_from(other) == 0 and @heard_from(other) == (old self).heard_from(other)
@@ -212,7 +212,6 @@ pub fn Witness.restart(edit self) {
   }
 
   @tally.restart()
-  @evidence.forget_answers()
 }
 
 // Describes the first `limit` entries at most.

@@ -353,7 +353,7 @@ test "restarts don't let a disagreement cost what two witnesses had agreed" {
   expect witnesses[0].corroborated(2).length == 0
 }
 
-test "a restarted witness answers about what the log showed it, and not what it was told" {
+test "a restarted witness answers about what the log showed it, and what it was told" {
   agreed = honest().shortened(60)
   var witnesses = witnesses_shown([agreed, agreed])
   talk(edit witnesses, 0, 1)
@@ -369,20 +369,18 @@ test "a restarted witness answers about what the log showed it, and not what it 
   expect questions.all(question => witnesses[0].receive(1, :ask(question)) is not none)
 
   witnesses[0].restart()
-  expect questions.map(question => witnesses[0].receive(1, :ask(question)) is not none)
-    == [true, true, false, false]
+  expect questions.all(question => witnesses[0].receive(1, :ask(question)) is not none)
 }
 
-test "a restarted witness has to bisect a stale copy of its proof again, but keeps the exact one" {
+test "a restarted witness narrows a stale copy of its proof, though its source has left" {
   var witnesses = witnesses_shown([honest(), forked_at(70), honest()])
   for envelope in witnesses[1].tick(2) { _ = witnesses[2].receive(1, envelope.message) }
   talk(edit witnesses, 0, 1)
   witnesses[0].restart()
-  away = replace(edit witnesses[1], Witness.new(1))
+  witnesses[1] = Witness.new(1)
   talk(edit witnesses, 0, 2)
-  expect witnesses[0].evidence.best()?.length() == 70 and witnesses[0].endorsed().length == 0
-
-  witnesses[1] = away
-  talk(edit witnesses, 0, 1)
-  expect witnesses[0].endorsed() == honest().checkpoint(69)
+  for id in [0, 2] {
+    expect witnesses[id].evidence.best()?.length() == 70
+    expect witnesses[id].endorsed() == honest().checkpoint(69)
+  }
 }
