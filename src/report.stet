@@ -48,6 +48,32 @@ fn undisputed_length(simulation: Simulation) -> Size? {
   most
 }
 
+// The entry that the verdict warns of: the first that may be a fork, if it's before the best
+// proof's range.
+fn earlier_doubt(simulation: Simulation) -> Size? {
+  // No fork that anyone can prove, present or not, comes before all that the verdict mentions.
+  claim if best_proof(simulation.witnesses) is some(best) {
+    every witness in simulation.witnesses {
+      every length: Size {
+        if length <= best.agreed and witness.evidence.forks_within(length) {
+          result is some(entry) and entry <= length
+        }
+      }
+    }
+  }
+
+  // It warns only of an entry that's before that range, and that someone has yet to clear.
+  claim if result is some(entry) {
+    best_proof(simulation.witnesses) is some(best)
+      and entry <= best.agreed
+      and any witness in simulation.witnesses { not witness.evidence.clears(entry) }
+  }
+
+  best = try best_proof(simulation.witnesses)
+  safe = try undisputed_length(simulation)
+  if safe < best.agreed { safe + 1 } else { none }
+}
+
 // The `extra` section goes before the last line.
 pub fn render(
   scenario: Scenario,
@@ -77,7 +103,7 @@ pub fn render(
   }
 
   var sections: List<Text> = [
-    verdict(best_proof(witnesses), undisputed),
+    verdict(best_proof(witnesses), earlier_doubt(simulation)),
     unicode.format_table(history_rows, [:left, :right, :right]),
     unicode.format_table(witness_rows, []),
   ]
@@ -237,7 +263,7 @@ fn position(simulation: Simulation, witness: Witness) -> Text {
   "{endorsement}, and places a fork in {proofs}"
 }
 
-fn verdict(best: ForkProof?, undisputed: Size?) -> Text {
+fn verdict(best: ForkProof?, doubt: Size?) -> Text {
   found = best else return "No witness found a fork.\n"
   labels = ["{found.left}", "{found.right}"].sorted()
   conflict = "The log showed both {labels[0]} and {labels[1]}"
@@ -247,11 +273,8 @@ fn verdict(best: ForkProof?, undisputed: Size?) -> Text {
     "FORK somewhere in {location(found)}.\n{conflict}, and their bisection is unfinished.\n"
   }
 
-  if undisputed is some(length) and length < found.agreed {
-    "{finding}Another bisection is unfinished, so there may be a fork as early as entry {length + 1}.\n"
-  } else {
-    finding
-  }
+  entry = doubt else return finding
+  "{finding}Another bisection is unfinished, so there may be a fork as early as entry {entry}.\n"
 }
 
 fn location(found: ForkProof) -> Text {

@@ -1,6 +1,7 @@
 // Runs generated scenarios, and judges them by a model that spells out every entry of each history.
 import ./contradiction
 import ./fork { ForkProof }
+import ./log { Answer, Question }
 import ./report
 
 const witness_count = 5
@@ -560,6 +561,33 @@ fn Trial.undisputed(self) -> Int {
   ([best] + @present().flat_map(id => @proofs(id))).map(found => found.agreed).min() else 12
 }
 
+// What one of those who are present would say to a question.
+fn Trial.ask_around(self, question: Question) -> Answer? {
+  for id in @present() {
+    var witness = copy @simulation.witnesses[id]
+    if witness.receive(id, :ask(question))?.message is some(:answer(answer)) { return answer }
+  }
+
+  none
+}
+
+// The same, but absent witnesses' proofs count too, as far as those present can't settle them.
+fn Trial.unquestioned(self) -> Int {
+  finished = @present().flat_map(id => @proofs(id)).filter(found => found.is_exact())
+  var entries = @undisputed()
+  for id in 0..witness_count {
+    if @is_present[id] { continue }
+    for stale in @proofs(id) {
+      found = stale.narrowed(question => @ask_around(question))
+      sides = [found.left, found.right]
+      if finished.any(exact => sides.has(exact.left) and sides.has(exact.right)) { continue }
+      entries = min(entries, found.agreed)
+    }
+  }
+
+  entries
+}
+
 // The report's opening words, for each proof that's as good as the best.
 fn Trial.verdicts(self) -> List<Text> {
   best = @best_proof() else return ["No witness found a fork.\n"]
@@ -602,28 +630,45 @@ fn rows_of(section: Str) -> List<Text> {
 
 type Needed = Int where 1 <= it <= witness_count
 
-test "the report says what the model does, whenever the run is stopped" (
-  story: Story,
-  weather: Weather,
-  quorum: Needed,
-  moves: Moves,
-) {
-  var trial = Trial(story, weather, everyone_returns: false, moves: each([], moves))
+fn expect_reports_of_model(take trial: Trial, quorum: Needed) {
   for _ in 0..trial.last_round + 20 {
     trial.play_round()
     text = report.render(trial.script, trial.simulation, quorum)
     sections = text.split_text("\n\n")
     expect trial.verdicts().any(verdict => text.starts_with(verdict))
-    has_doubt = trial.undisputed() < (trial.best_proof()?.agreed else 0)
+    has_doubt = trial.unquestioned() < (trial.best_proof()?.agreed else 0)
     expect sections[0].lines().size == 1 + Int(trial.best_proof() is not none) + Int(has_doubt)
     if has_doubt {
-      expect sections[0].ends_with(" as early as entry {trial.undisputed() + 1}.")
+      expect sections[0].ends_with(" as early as entry {trial.unquestioned() + 1}.")
     }
 
     expect rows_of(sections[1]) == Name.all.map(name => trial.history_row(name, quorum))
     expect rows_of(sections[2])
       == List.filled_by(witness_count, id => trial.witness_row(id, quorum))
   }
+}
+
+test "the report says what the model does, whenever the run is stopped" (
+  story: Story,
+  weather: Weather,
+  quorum: Needed,
+  moves: Moves,
+) {
+  trial = Trial(story, weather, everyone_returns: false, moves: each([], moves))
+  expect_reports_of_model(trial, quorum)
+}
+
+test "so it does when two witnesses leave in the middle of a bisection that nobody else has seen" (
+  story: Story,
+  weather: Weather,
+  quorum: Needed,
+  waits: [Wait; 2],
+) {
+  apart = Move { round: 1, is_rejoining: false, who: 0, companions: [1] }
+  leaving = List.filled_by(2, who => Step { wait: waits[who], who, deed: :leave })
+  steps = leaving + story.steps.first_items(14)
+  trial = Trial(Story { ..story, steps }, weather, everyone_returns: false, moves: [apart])
+  expect_reports_of_model(trial, quorum)
 }
 
 test "the log's contradiction is the model's, whenever the run is stopped" (story: Story) {
