@@ -27,6 +27,8 @@ None.
 12. After a restart, a witness counts toward a quorum only itself and the endorsements that reach it
     from then on.
 13. With the same seed and `--rounds`, restarts never change what anyone endorses or can prove.
+14. If any witness, present or not, holds a proof of a fork before the verdict's range, the verdict
+    warns of an entry no later than that fork.
 
 ## Other rules that a user would notice
 - Only the log lies. Witnesses are honest, but may be absent.
@@ -54,6 +56,9 @@ None.
   if nobody was shown one of them.
 - An absent witness's unfinished proof holds the history rows back only if it's the best proof. So a
   row can pass a fork that only such a proof shows.
+- The verdict's warning counts an absent witness's proof as narrowed by all that those who are present
+  can answer, in whatever group. It gives none if one of them has an exact proof with the two
+  checkpoints that it's narrowed to.
 - The report shows the shortest proof that anyone holds, and of those the narrowest. Someone may have
   reached a narrower range in a longer proof. "And 1 more unfinished" in a witness's row is a wide
   proof whose fork may be earlier, and which holds that witness's endorsement back.

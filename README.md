@@ -4,7 +4,8 @@ A public build log should only ever grow, but a faulty one might show different 
 different people. `twofaced` simulates witnesses who gossip over a lossy network about what the log
 showed them. They narrow a disagreement to the first entry where the histories fork, and spread a
 proof of it, which is two different checkpoints for the same length. Of several forks, the earliest
-is reported, with a warning if a bisection that's still open could show an earlier one.
+is reported, with a warning if a bisection that's still open could show an earlier one. That goes
+for an absent witness's too, unless what those who are present know rules an earlier fork out.
 
     $ stet build -o tmp/twofaced
     $ tmp/twofaced examples/two-faced.txt
@@ -173,6 +174,10 @@ These hold for a whole run, whatever the scenario, the losses and the delays, an
 - The report's proof is the best that any witness holds. A longer, unfinished one may still be of an
   earlier fork. A run counts as having found a fork just when some witness holds a proof, present or
   not.
+- If any witness, present or not, holds a proof of a fork before the range of the report's proof,
+  there's a warning of an entry no later than that fork. A warning is only ever of an entry before that
+  range, which some witness's proof leaves in doubt. That an old copy of a finished bisection gives none
+  is only tested.
 - A message to a witness in another group is never put on its way. Of the messages that are due, just
   those whose sender and recipient are then in one group arrive, and the rest are counted as blocked.
 - A witness that restarts, present or not, stops counting the endorsements that it had heard. No

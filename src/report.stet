@@ -4,7 +4,7 @@ import unicode
 import ./evidence { WitnessId }
 import ./exposure { Exposure }
 import ./fork { ForkProof }
-import ./log { Checkpoint, History, empty_prefix }
+import ./log { Answer, Checkpoint, History, Question, empty_prefix }
 import ./scenario { Scenario }
 import ./simulation { Simulation, corroborated_has_a_quorum, majorities_never_back_both_sides }
 import ./tally { Quorum }
@@ -70,8 +70,58 @@ fn earlier_doubt(simulation: Simulation) -> Size? {
   }
 
   best = try best_proof(simulation.witnesses)
-  safe = try undisputed_length(simulation)
+  var safe = try undisputed_length(simulation)
+  for id, witness in simulation.witnesses {
+    invariant is_undisputed(simulation, safe)
+    invariant every earlier in simulation.witnesses[..id] {
+      not earlier.evidence.forks_within(safe)
+    }
+
+    if not simulation.is_present[id] { safe = safe_despite_absent(simulation, witness, safe) }
+  }
+
   if safe < best.agreed { safe + 1 } else { none }
+}
+
+// Returns how many of the first `length` entries are known to come before every fork that an absent
+// witness has a proof of. Its proofs may be old copies of bisections that went on without it.
+fn safe_despite_absent(simulation: Simulation, absent: Witness, length: Size) -> Size {
+  proved require is_undisputed(simulation, length)
+
+  claim result <= length and not absent.evidence.forks_within(result)
+  claim result == length or not absent.evidence.clears(result + 1)
+
+  var safe = length
+  for at, each in absent.evidence.held {
+    invariant safe <= length
+    invariant every earlier in absent.evidence.held[..at] { not earlier.fork.forks_within(safe) }
+
+    if each.fork.agreed >= safe { continue }
+    narrowed = each.fork.narrowed(question => ask_those_present(simulation, question))
+    if not is_finished_by_those_present(simulation, narrowed) { safe = min(safe, narrowed.agreed) }
+  }
+
+  safe
+}
+
+fn ask_those_present(simulation: Simulation, question: Question) -> Answer? {
+  for id, witness in simulation.witnesses {
+    if simulation.is_present[id]
+        and witness.evidence.answer(question, witness.shown) is some(answer) {
+      return answer
+    }
+  }
+
+  none
+}
+
+// A bisection that began after agreed entries can finish without the answers that a wider copy
+// needs.
+fn is_finished_by_those_present(simulation: Simulation, found: ForkProof) -> Bool {
+  simulation.witnesses.any(witness => {
+    simulation.is_present[witness.id]
+      and witness.evidence.held.any(each => each.fork.is_exact() and each.fork.supersedes(found))
+  })
 }
 
 // The `extra` section goes before the last line.
