@@ -661,6 +661,28 @@ test "a run outlasts its last event, unless --rounds stops it first" with scenar
   })
 }
 
+test "a default run waits three more times at most for a quorum that could be heard"
+    with scenarios {
+  story = """
+    witnesses ann bob
+    history main 10
+    show main to ann bob
+    """
+  report = """
+    No witness found a fork.
+
+    history  entries  corroborated
+    main          10             0
+
+    witness  shown    endorses  corroborated  proof
+    ann      main@10  main@10   nothing       none
+    bob      main@10  main@10   nothing       none
+
+    1,017 rounds, with a quorum of 2. 2,034 messages sent, 2,034 lost, 0 missed by absent witnesses.
+    """
+  expect_report("--loss 100", story, 0, report)
+}
+
 test "the options have the defaults that README.md gives" with scenarios {
   with_tool(() => {
     expect run_command("two-faced")
