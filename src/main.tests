@@ -1289,6 +1289,43 @@ test "the exposure agrees with each round's report, and changes nothing else" (
   })
 }
 
+// How much of one endorsement another backs. One that contradicts it backs none of it.
+fn backed_length(a: Str, b: Str) -> Int {
+  faces = [a.cut('@').0, b.cut('@').0]
+  shared = if faces[0] == faces[1] { 8 } else if faces.has("early") { 2 } else { 5 }
+  length = min(length_in(a), length_in(b))
+  if length <= shared { length } else { 0 }
+}
+
+type HeavyLoss = Int where 97 <= it <= 100
+
+test "a default run stops with a quorum still to be heard only after it has waited three times" (
+  lines: Lines,
+  quorum: Needed,
+  behind: Length,
+  loss: HeavyLoss,
+  seed: u8,
+) with scenarios {
+  story = story_of(lines) + "show main@{behind} to w2"
+  command = "- --quorum {quorum} --loss {loss} --seed {seed} --exposure"
+  least = (lines.map(line => line.round).max() else 1) + 1000 + 6
+  with_tool(() => {
+    result = run_command(command, input: story)
+    sections = result.stdout.split_text("\n\n")
+    rounds = numbers_in(sections[sections.size - 1].replace(",", ""))[0]
+    expect [0, 6, 12, 18].has(rounds - least)
+    expect result == run_command("{command} --rounds {rounds}", input: story)
+    if rounds == least + 18 { return }
+
+    // Those in the main group who are present. These stories isolate the others one by one.
+    rows =
+      sections[2].lines()[1..].filter(row => not row.contains("(")).map(row => row.words().list())
+    for cells in rows {
+      expect rows.count(other => backed_length(cells[2], other[2]) > length_in(cells[3])) < quorum
+    }
+  })
+}
+
 test "a trace follows the bisection, and doesn't change the run" with scenarios {
   story = "witnesses ann bob\nhistory main 4\nhistory evil 4 forks main at 3\n"
     + "show main to ann\nshow evil to bob\nat 20 leave bob"
