@@ -64,6 +64,9 @@ None.
   proof whose fork may be earlier, and which holds that witness's endorsement back.
 - With a quorum of half or less, witnesses who haven't met can each corroborate a different side of
   a fork.
+- In judging whether a default run goes on, a witness keeps the endorsements that it counts already,
+  even of those who have left. A longer endorsement backs all of its own, and one that contradicts its
+  own backs none of it, not even the entries before their fork.
 - The events of one round happen in the order written, before its messages arrive. Events after
   `--rounds` don't happen.
 - Each `isolate` line makes a new group, even if it names the same witnesses as an earlier one.

@@ -35,14 +35,17 @@ written.
 | `--loss PERCENT` | 20 | the share of messages that are lost |
 | `--delay ROUNDS` | 2 | the most rounds that a message takes |
 | `--quorum N` | a majority | how many witnesses it takes to corroborate |
-| `--rounds N` | the last event + 1000 + n log n for n witnesses | when to stop |
+| `--rounds N` | the last event + 1000 + n log n for n witnesses, or longer | when to stop |
 | `--seed N` | 1 | the same seed repeats a run exactly |
 | `--trace` | | print each change in what a witness endorses or can prove |
 | `--exposure` | | report who trusted a forked entry, how far, and for how long |
 
-In the default for `--rounds`, log n is to base 2, rounded down, and at least 2. It suits the default
-loss and delay. With much more of either, give more rounds, since the report only has what the
-witnesses had learned when the run stopped.
+In the default for `--rounds`, log n is to base 2, rounded down, and at least 2. If by then a witness
+who is present could corroborate more by hearing what those present in its group endorse, the run goes
+on for another n log n rounds and looks again, three times at most. The last line gives the rounds
+played, and `--rounds` stops a run exactly. The default suits the default loss and delay. With much more
+of either, give more rounds, since the report only has what the witnesses had learned when the run
+stopped.
 
 ## Scenarios
 A scenario is a file, or `-` for standard input. Names are declared before they're used. Entries and
@@ -210,7 +213,8 @@ take as given that witnesses are honest, and that checkpoints are equal just whe
   in every round.
 - That a witness answers about a history that contradicts its own, and about the agreed entries that
   its bisection skipped, so that a wider one can finish after its source has left.
-- That the default number of rounds is enough. It makes a miss unlikely, and not impossible.
+- That the default number of rounds is enough. It makes a miss unlikely, and not impossible. That a default
+  run goes on just when more could be corroborated, three times at most.
 - That events happen in their round, and that an absent witness neither sends nor hears anything.
 - That `isolate` and `rejoin` put witnesses in the right groups.
 - That the printed exposure agrees with the reports of the same run when it's stopped after each

@@ -19,7 +19,7 @@ data Options {
   loss: Percent = 20,    // the share of messages that are lost
   delay: Round = 2,      // the most rounds that a message takes
   quorum: Quorum?,       // how many witnesses it takes to corroborate (default: a majority)
-  rounds: Round?,        // when to stop (default: the last event + 1000 + n log n for n witnesses)
+  rounds: Round?,        // when to stop (default: the last event + 1000 + n log n, or longer)
   seed: Int = 1,         // another seed gives other partners, losses and delays
   trace: Bool,           // print each change in what a witness endorses or can prove
   exposure: Bool,        // report who trusted a forked entry, how far, and for how long
@@ -37,12 +37,17 @@ fn read_scenario(file: cli.FileOrDash) -> Scenario {
   scenario.parse(text) catch problem { fail BadInput { message: "{problem}" } }
 }
 
-// With the default loss and delay, 1,000 rounds are ample for bisecting the longest history. A
-// quorum may need every witness who is present, and meeting all n at random takes n log n rounds.
+// A quorum may need every witness who is present, and meeting all n at random takes n log n rounds.
+fn rounds_to_meet(count: Size) -> Int { count * max(2, count.bit_width() - 1) }
+
+// With the default loss and delay, 1,000 rounds are ample for bisecting the longest history.
 fn default_rounds(story: Scenario) -> Int {
-  count = story.witnesses.size
-  (story.events.last()?.round else 0) + 1000 + count * max(2, count.bit_width() - 1)
+  (story.events.last()?.round else 0) + 1000 + rounds_to_meet(story.witnesses.size)
 }
+
+// A witness that's behind can count only the replies to its own gossip, so it may need longer. This
+// is how many more times a default run gives everyone the rounds to meet.
+const max_extensions = 3
 
 // Returns none if the log never contradicts itself in these rounds, so there's nothing to watch.
 fn watch_exposure(story: Scenario, rounds: Int, quorum: Quorum) -> Exposure? {
@@ -85,15 +90,21 @@ fn run(options: Options) -> Bool {
   }
 
   conditions = Conditions { loss: options.loss, max_delay: options.delay }
-  rounds: Int = options.rounds else default_rounds(story)
+  var rounds: Int = options.rounds else default_rounds(story)
+  var extensions_left = if options.rounds is none { max_extensions } else { 0 }
   var watcher = if options.exposure { watch_exposure(story, rounds, quorum) } else { none }
   var world = Simulation.new(story, conditions, options.seed, watched: watcher.map(_ => quorum))
   var tracer = report.Tracer.new(story, world)
-  for _ in 0..rounds {
+  while world.round < rounds {
     world.play_round()
     if edit watcher is some(watching) { watching.observe(world) }
     if options.trace {
       for line in tracer.changes(world) { Console.print(line) }
+    }
+
+    if world.round == rounds and extensions_left > 0 and world.could_corroborate_more(quorum) {
+      extensions_left -= 1
+      rounds += rounds_to_meet(count)
     }
   }
 

@@ -174,6 +174,28 @@ fn Simulation.pick_partner(edit self, id: WitnessId) -> WitnessId? {
   (id + @partners.between(1, count - 1)) % count
 }
 
+// Whether any witness who is present could corroborate more, by hearing what those who are present
+// in its group now endorse.
+pub fn Simulation.could_corroborate_more(self, quorum: Quorum) -> Bool {
+  endorsed = @witnesses.map(witness => witness.endorsed())
+  @witnesses.any(witness => {
+    own = endorsed[witness.id]
+    corroborated = witness.corroborated_length(quorum)
+    if not @is_present[witness.id] or corroborated == own.length { return false }
+
+    // This counts the witness itself too. An endorsement that contradicts its own backs nothing.
+    backers = @witnesses.count(other => {
+      witness.counted_from(other.id) > corroborated
+        or (@is_present[other.id]
+          and @network.group_of(other.id) == @network.group_of(witness.id)
+          and endorsed[other.id].length > corroborated
+          and (other.shown.has(own) or witness.shown.has(endorsed[other.id])))
+    })
+
+    backers >= quorum
+  })
+}
+
 // Whether the witness endorses the checkpoint now, or has done so in a message.
 spec fn Simulation.has_endorsed(self, witness: Witness, checkpoint: Checkpoint) -> Bool {
   witness.endorses(checkpoint) or @network.has_endorsement(witness.id, checkpoint)

@@ -671,6 +671,33 @@ test "so it does when two witnesses leave in the middle of a bisection that nobo
   expect_reports_of_model(trial, quorum)
 }
 
+// Whether the witness would corroborate more once it had heard all who are present in its group.
+fn Trial.would_gain(self, id: WitnessId, quorum: Int) -> Bool {
+  var told = copy self
+  for other in @present() {
+    (own, theirs) = (@endorsed(id), @endorsed(other))
+    if @groups[other] == @groups[id] and first_difference(own, theirs) is none {
+      told.counted[id][other] = max(@counted[id][other], min(own.size, theirs.size))
+    }
+  }
+
+  told.corroborated(id, quorum).size > @corroborated(id, quorum).size
+}
+
+test "more could be corroborated just when the model says so, whenever the run is stopped" (
+  story: Story,
+  weather: Weather,
+  quorum: Needed,
+  moves: Moves,
+) {
+  var trial = Trial(story, weather, everyone_returns: false, moves: moves)
+  for _ in 0..trial.last_round + 10 {
+    trial.play_round()
+    expect trial.simulation.could_corroborate_more(quorum)
+      == trial.present().any(id => trial.would_gain(id, quorum))
+  }
+}
+
 test "the log's contradiction is the model's, whenever the run is stopped" (story: Story) {
   var trial = Trial(story, Weather { loss: 0, max_delay: 1, seed: 0 }, everyone_returns: false)
   var fork_by_round = List<Int?>()

@@ -75,7 +75,7 @@ pub fn Witness.new(id: WitnessId, watched: Quorum? = none) -> Witness {
 pub spec fn Witness.heard_from(self, other: WitnessId) -> Size { @tally.longest_ever(other) }
 
 // How much of that counts toward a quorum, since it was heard after the last restart.
-pub spec fn Witness.counted_from(self, other: WitnessId) -> Size { @tally.length_of(other) }
+pub fn Witness.counted_from(self, other: WitnessId) -> Size { @tally.length_of(other) }
 
 pub spec fn Witness.endorses(self, checkpoint: Checkpoint) -> Bool {
   checkpoint.is_prefix_of(@shown.head) and @evidence.clears(checkpoint.length)

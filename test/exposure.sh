@@ -24,7 +24,8 @@ grep -qx 'Witnesses warned: 0 of 1000.' out
 test "$(grep -cE '^w[0-9]+ +never +- +- +- +0$' out)" = 300
 
 # Nobody's corroborated entries ever shrink here, so each trusted what it ends up with.
-awk '$2 == "(isolated)" { print $1, $5, 10001 }' plain > expected
+# Those who are behind take so long to hear their quorum that the run goes on three more times.
+awk '$2 == "(isolated)" { print $1, $5, 28001 }' plain > expected
 awk '$2 == "never" && $3 != "-" { print $1, $3, $4 + $6 - 1 }' out > trusted
 test "$(wc -l < trusted)" = 700
 cmp expected trusted
