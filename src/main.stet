@@ -115,6 +115,13 @@ fn run(options: Options) -> Bool {
 }
 
 fn main() -> u8 {
+  // Whoever gets 0 or 1 from a run has all of its report.
+  claim if result <= 1 {
+    after run(_) returned _ { last Stdout.flush returned :done }
+  }
+
+  claim before Console.print(_) { Stdout.flush never called }
+
   options = cli.read<Options>("twofaced") catch e { return cli.report(e) }
   has_fork = run(options) catch e {
     return io.report(2, "twofaced: {system.unquoted_line(e.message)}")
