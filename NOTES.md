@@ -29,6 +29,7 @@ None.
 13. With the same seed and `--rounds`, restarts never change what anyone endorses or can prove.
 14. If any witness, present or not, holds a proof of a fork before the verdict's range, the verdict
     warns of an entry no later than that fork.
+15. A run whose report wasn't written never exits with 0 or 1.
 
 ## Other rules that a user would notice
 - Only the log lies. Witnesses are honest, but may be absent.
@@ -86,5 +87,6 @@ None.
   entry's second side was shown. A proof of any fork counts as a warning, so a witness that knows
   only of a later fork can be both warned and exposed. A restart takes away none of its earlier
   rounds, though it may leave a gap between the first and the last.
+- A pipe whose reader has gone, as with `| head`, ends a run quietly with 141.
 - A name can't have a space, `@`, `#` or a control character in it. A history has to fork from
   another at an entry that both have. Two that are declared without `forks` differ from entry 1.

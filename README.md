@@ -181,6 +181,7 @@ These hold for a whole run, whatever the scenario, the losses and the delays, an
   there's a warning of an entry no later than that fork. A warning is only ever of an entry before that
   range, which some witness's proof leaves in doubt. That an old copy of a finished bisection gives none
   is only tested.
+- A run exits with 0 or 1 only if all that it printed was then written out without a failure.
 - A message to a witness in another group is never put on its way. Of the messages that are due, just
   those whose sender and recipient are then in one group arrive, and the rest are counted as blocked.
 - A witness that restarts, present or not, stops counting the endorsements that it had heard. No

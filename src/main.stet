@@ -1,6 +1,7 @@
 // twofaced SCENARIO [OPTIONS]
 //
-// Exits with 0 if no fork was found, 1 if one was, and 2 for a mistake in the options or scenario.
+// Exits with 0 if no fork was found, 1 if one was, 2 for a mistake in the options or scenario, and
+// 101 if the report couldn't be written.
 import cli
 import io
 import system
@@ -125,6 +126,10 @@ fn main() -> u8 {
   options = cli.read<Options>("twofaced") catch e { return cli.report(e) }
   has_fork = run(options) catch e {
     return io.report(2, "twofaced: {system.unquoted_line(e.message)}")
+  }
+
+  if Stdout.flush() is :failed(_) {
+    return io.report(101, "The program couldn't write its standard output.")
   }
 
   if has_fork { 1 } else { 0 }
