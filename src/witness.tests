@@ -384,3 +384,40 @@ test "a restarted witness narrows a stale copy of its proof, though its source h
     expect witnesses[id].endorsed() == honest().checkpoint(69)
   }
 }
+
+// A witness that has heard once from each of these others, whose faces fork at the given entries.
+fn witness_disputing(forks: [Entry]) -> List<Witness> {
+  faces = List.filled_by(forks.size, at => honest().branch("face{at}", forks[at], 100))
+  var witnesses = witnesses_shown([honest()] + faces)
+  for id in 1..witnesses.size {
+    for envelope in witnesses[id].tick(0) { _ = witnesses[0].receive(id, envelope.message) }
+  }
+
+  witnesses
+}
+
+// Takes a turn in which every message is lost, and returns the sources that were asked.
+fn Witness.ask_in_vain(edit self) -> List<WitnessId> {
+  partner = 99
+  @tick(partner).map(envelope => envelope.to).filter(to => to != partner)
+}
+
+type Forks = List<Entry> where it.size <= 12
+
+test "however many bisections are stuck, a turn asks about two at most, and none is given up on" (
+  forks: Forks,
+) {
+  var witnesses = witness_disputing(forks)
+  sources = List.filled_by(forks.size, at => WitnessId(at + 1))
+  for _ in 0..100 { expect witnesses[0].ask_in_vain() == sources }
+  for _ in 0..3 {
+    var asked = List<WitnessId>()
+    for _ in sources {
+      now = witnesses[0].ask_in_vain()
+      expect now.size <= 2 and (sources.size > 2 or now == sources)
+      asked.extend(now)
+    }
+
+    expect sources.all(source => asked.has(source))
+  }
+}
