@@ -36,6 +36,9 @@ None.
 - A witness never gives up on a proof that nobody can narrow. It endorses only as far as the two
   sides are known to agree. Such a proof spreads even when an exact one is known, since its fork may
   be earlier.
+- A bisection is stuck once its holder has taken 100 turns without narrowing it. A witness with more
+  than two that are stuck asks about one of them a turn, in rotation. When an answer narrows a stuck
+  one, none of that witness's counts as stuck for another 100 turns.
 - A proof of the earliest fork is enough. A proof is dropped once another, which is shorter or at
   least as narrow, is known to show a fork that's no later.
 - Corroborated means endorsed by a quorum, which is a majority by default.

@@ -108,7 +108,9 @@ gets a reply. Two checkpoints of one length that differ are already a proof. A w
 sides, so the fork is after the entries that the two had heard each other endorse. If that leaves
 more than one entry, the proof is *wide*. Its holder asks about shorter prefixes, again each round
 until it's answered, and meanwhile endorses only as far as the two sides are known to agree. If a
-wide proof holds it back further than its best one does, it sends its partner that one too.
+wide proof holds it back further than its best one does, it sends its partner that one too. Once more
+than two of a witness's bisections have been stuck for 100 rounds, it asks about those one a round,
+until one of them moves again.
 
 Where two witnesses have heard each other endorse nothing, their range may start at entry 1. If
 nobody who stays can narrow it, one such proof stops all endorsing, whatever the others had agreed.

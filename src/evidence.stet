@@ -6,7 +6,14 @@ import ./log { Answer, Checkpoint, History, Question }
 pub type WitnessId = Size
 
 // `source` brought the disagreement to light, so it's the likeliest to have the answers.
-pub data Held { fork: ForkProof, source: WitnessId }
+// `since` is how many turns the witness had taken when it got this proof, or last narrowed it.
+pub data Held { fork: ForkProof, source: WitnessId, since: Int }
+
+// A bisection is stuck once it has been asked about in this many turns, and has got no further.
+const patience = 100
+
+// A witness with more stuck bisections than this takes them in rotation, one a turn.
+const max_stuck = 2
 
 // One proof isn't always enough to keep. While a proof is still wide, its fork may be earlier than
 // that of a shorter one.
@@ -21,6 +28,10 @@ pub type Evidence {
   // Histories that the log showed the witness, and that contradict its own. It may be the only one
   // left who can answer about them.
   rivals: List<History> = [],
+  turns: Int = 0,  // how many the witness has taken
+  // What `turns` was when a stuck bisection last moved again. Whoever was missing may be back, so
+  // the others get another chance too.
+  revived: Int = 0,
 }
   claim every question, answer in @answers { answer.question == question }
   claim every whole, start in @starts { start.head.is_prefix_of(whole) }
@@ -134,10 +145,17 @@ pub fn Evidence.hold(edit self, found: ForkProof, source: WitnessId, own: Histor
     if (old self).has_one_as_good_as(other) { @has_one_as_good_as(other) }
   }
 
-  narrowed = found.narrowed(question => @answer(question, own))
+  @keep(Held { fork: found, source, since: @turns }, own)
+}
+
+fn Evidence.keep(edit self, taken: Held, own: History) {
+  narrowed = taken.fork.narrowed(question => @answer(question, own))
+  has_moved = narrowed.rank() != taken.fork.rank()
+  if has_moved and @is_stuck(taken) { @revived = @turns }
   if @held.any(each => each.fork.supersedes(narrowed)) { return }
   @held.retain(each => not narrowed.supersedes(each.fork))
-  @held.push(Held { fork: narrowed, source })
+  since = if has_moved { @turns } else { taken.since }
+  @held.push(Held { fork: narrowed, source: taken.source, since })
   if narrowed.far_side(own) is some((whole, start)) { @keep_start(whole, start) }
 }
 
@@ -153,14 +171,25 @@ pub fn Evidence.review(edit self, own: History) {
   }
 
   before = replace(edit @held, [])
-  for each in before { @hold(each.fork, each.source, own) }
+  for each in before { @keep(each, own) }
 }
 
-// Returns the questions that the proofs are waiting on, each with its proof's source.
+fn Evidence.is_stuck(self, each: Held) -> Bool {
+  not each.fork.is_exact() and @turns - max(each.since, @revived) >= patience
+}
+
+// Returns the questions to ask in this turn, each with its proof's source.
 pub fn Evidence.open_questions(self, own: History) -> List<(Question, WitnessId)> {
-  var open = List<(Question, WitnessId)>()
+  stuck_count = @held.count(each => @is_stuck(each))
+  var open = List<(Question, WitnessId)>(), place = 0
   for each in @held {
     if each.fork.is_exact() { continue }
+    if stuck_count > max_stuck and @is_stuck(each) {
+      is_due = place == @turns % stuck_count
+      place += 1
+      if not is_due { continue }
+    }
+
     (about_left, about_right) = each.fork.questions()
     for question in [about_left, about_right] {
       if @answer(question, own) is none { open.push((question, each.source)) }
@@ -168,4 +197,10 @@ pub fn Evidence.open_questions(self, own: History) -> List<(Question, WitnessId)
   }
 
   open
+}
+
+pub fn Evidence.end_turn(edit self) {
+  claim @held == old @held
+
+  @turns += 1
 }

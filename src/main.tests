@@ -778,6 +778,60 @@ test "moving between groups counts toward the default rounds, and isn't traced" 
   })
 }
 
+test "one bisection is asked about in every round, however long it's stuck" with scenarios {
+  story = """
+    witnesses ann bob
+    history main 1000
+    history evil 1000 forks main at 613
+    show main to ann
+    show evil to bob
+    at 4 isolate bob
+    at 500 rejoin bob
+    """
+  report = """
+    FORK at entry 613.
+    The log showed both evil@613 and main@613, which differ only in that entry.
+
+    history  entries  corroborated
+    main        1000           612
+    evil        1000           612
+
+    witness  shown      endorses  corroborated  proof
+    ann      main@1000  main@612  main@612      entry 613
+    bob      evil@1000  main@612  main@612      entry 613
+
+    1,504 rounds, with a quorum of 2. 6,098 messages sent, 0 lost, 0 missed by absent witnesses, 1,992 blocked.
+    """
+  expect_report("--loss 0 --delay 1", story, 1, report)
+}
+
+type Entry = Int where 1 <= it <= 1_000_000
+type Victims = List<Entry> where 3 <= it.size <= 9
+type Reunion = Int where 100 <= it <= 400
+
+test "however late those who were cut off rejoin, all reach the earliest fork by default" (
+  forks: Victims,
+  reunion: Reunion,
+  seed: u8,
+) with scenarios {
+  names = List.filled_by(12, id => "w{id}")
+  var story = "witnesses {names.join(" ")}\nhistory main 1000000\n"
+    + "show main to {names[forks.size..].join(" ")}\n"
+  for id, entry in forks {
+    story.add("history f{id} 1000000 forks main at {entry}\nshow f{id} to w{id}\n")
+    story.add("at 4 isolate w{id}\nat {reunion} rejoin w{id}\n")
+  }
+
+  earliest = forks.min() else panic("there are victims")
+  agreed: Text = if earliest == 1 { "nothing" } else { "main@{earliest - 1}" }
+  with_tool(() => {
+    rows = run_command("- --seed {seed}", input: story).stdout.split_text("\n\n")[2].lines()
+    for row in rows[1..] {
+      expect row.words().list()[2..].join(" ") == "{agreed} {agreed} entry {earliest}"
+    }
+  })
+}
+
 test "both sides are exposed until their groups meet" with scenarios {
   story = """
     witnesses ann bob

@@ -233,7 +233,7 @@ fn Witness.digest(self, limit: Size) -> Digest {
 }
 
 // Once a round, a witness gossips to a partner, and asks whatever its bisections are waiting on.
-// Asking again every round is what makes up for lost messages.
+// Asking again is what makes up for lost messages.
 pub fn Witness.tick(edit self, partner: WitnessId) -> List<Envelope> {
   claim every envelope in result { @may_post(envelope) }
 
@@ -265,6 +265,7 @@ pub fn Witness.tick(edit self, partner: WitnessId) -> List<Envelope> {
     if source != partner { outbox.push(@envelope(source, :ask(question))) }
   }
 
+  @evidence.end_turn()
   outbox
 }
 

@@ -421,3 +421,22 @@ test "however many bisections are stuck, a turn asks about two at most, and none
     expect sources.all(source => asked.has(source))
   }
 }
+
+test "a new bisection is asked about in every turn, though the older ones are stuck" {
+  var witnesses = witness_disputing([20, 30, 40]) + [Witness.new(4)]
+  for _ in 0..100 { _ = witnesses[0].ask_in_vain() }
+  witnesses[4].see(forked_at(50))
+  for envelope in witnesses[4].tick(0) { _ = witnesses[0].receive(4, envelope.message) }
+  for _ in 0..100 { expect witnesses[0].ask_in_vain() is [_, 4] }
+  expect witnesses[0].ask_in_vain().size == 1
+}
+
+test "when a stuck bisection moves again, all are asked about for another 100 turns" {
+  var witnesses = witness_disputing([70, 80, 90])
+  for _ in 0..100 { _ = witnesses[0].ask_in_vain() }
+  question = Question { whole: witnesses[2].shown.head, length: 64 }
+  reply = witnesses[2].receive(0, :ask(question)) else panic("it has that history")
+  _ = witnesses[0].receive(2, reply.message)
+  for _ in 0..100 { expect witnesses[0].ask_in_vain() == [1, 2, 3] }
+  expect witnesses[0].ask_in_vain().size == 1
+}
