@@ -28,6 +28,9 @@ pub type Evidence {
   // Histories that the log showed the witness, and that contradict its own. It may be the only one
   // left who can answer about them.
   rivals: List<History> = [],
+  // How long the witness's own history was at the last review, or none if it has learned more
+  // since.
+  reviewed_at: Size? = none,
   turns: Int = 0,  // how many the witness has taken
   // What `turns` was when a stuck bisection last moved again. Whoever was missing may be back, so
   // the others get another chance too.
@@ -111,12 +114,14 @@ pub fn Evidence.keep_rival(edit self, history: History) {
   if @rivals.any(rival => rival.has(history.head)) { return }
   @rivals.retain(rival => not history.has(rival.head))
   @rivals.push(history)
+  @reviewed_at = none
 }
 
 pub fn Evidence.learn(edit self, answer: Answer) {
   claim @held == old @held
 
   @answers[answer.question] = answer
+  @reviewed_at = none
   start = @starts.get(answer.question.whole) else return
   if start.head.length <= answer.prefix.length { @keep_start(answer.prefix, start) }
 }
@@ -125,7 +130,9 @@ fn Evidence.keep_start(edit self, whole: Checkpoint, start: History) {
   proved require start.head.is_prefix_of(whole)
 
   known = @starts.get(whole)?.head.length else 0
-  if start.head.length > known { @starts[whole] = start }
+  if start.head.length <= known { return }
+  @starts[whole] = start
+  @reviewed_at = none
 }
 
 // Narrows a proof as far as can be done without asking, and keeps it unless it adds nothing.
@@ -170,6 +177,9 @@ pub fn Evidence.review(edit self, own: History) {
     if (old self).has_one_as_good_as(other) { @has_one_as_good_as(other) }
   }
 
+  // A review compares every proof with every other, which is too slow to do for nothing each turn.
+  if @reviewed_at == own.head.length { return }
+  @reviewed_at = own.head.length
   before = replace(edit @held, [])
   for each in before { @keep(each, own) }
 }

@@ -117,3 +117,57 @@ test "bisections of one fork merge, though they began at different lengths" {
   evidence.review(honest())
   expect evidence.held.map(each => each.fork.length()) == [64]
 }
+
+// What a witness may come by. The numbers pick a history from `faces`, a length or a question.
+type Find = disagreement(u8, Length, Length) | answer(u8) | rival(u8) | growth(Length) | review
+type Length = Int where 0 <= it <= 100
+
+fn Evidence.come_by(edit self, find: Find, faces: [History], own: History) {
+  match find {
+    :disagreement(pick, length, agreed) => {
+      face = faces[pick % faces.size]
+      common = ForkProof.between(honest(), face)?.agreed else 0
+      found =
+        ForkProof.of(honest().checkpoint(length), face.checkpoint(length), min(agreed, common))
+      if found is some(wide) { @hold(wide, 1, own) }
+    }
+    :answer(pick) => {
+      open = @open_questions(own)
+      if open.is_empty() { return }
+      question = open[pick % open.size].0
+      for face in faces + [honest()] {
+        if face.answer(question) is some(answer) { @learn(answer) }
+      }
+    }
+    :rival(pick) => @keep_rival(faces[pick % faces.size])
+    :growth(_) => {}
+    :review => @review(own)
+  }
+}
+
+test "a review is skipped only if it would change nothing" (finds: List<Find>) {
+  faces = [20, 37, 70].map(entry => forked_at(entry))
+  var evidence = Evidence.new(), own = honest().shortened(each(0, 100))
+  for find in finds {
+    if find is :growth(length) and length > own.head.length { own = honest().shortened(length) }
+    evidence.come_by(find, faces, own)
+
+    var quick = copy evidence, full = Evidence { ..evidence, reviewed_at: none }
+    quick.review(own)
+    full.review(own)
+    expect quick.held == full.held and quick.starts == full.starts
+  }
+}
+
+test "the entries that a new proof skips narrow an older one at the next review" {
+  var evidence = Evidence.new()
+  evidence.keep_rival(forked_at(90))
+  evidence.hold(wide_proof(forked_at(90), forked_at(70)), 1, honest())
+  evidence.review(honest())
+  after_agreed = ForkProof.of(honest().head, forked_at(70).head, 69) else panic("they differ")
+  evidence.hold(after_agreed, 2, honest())
+  expect evidence.safe_length(100) == 0
+
+  evidence.review(honest())
+  expect evidence.safe_length(100) == 64
+}
