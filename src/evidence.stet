@@ -136,7 +136,14 @@ fn Evidence.keep_start(edit self, whole: Checkpoint, start: History) {
 }
 
 // Narrows a proof as far as can be done without asking, and keeps it unless it adds nothing.
-pub fn Evidence.hold(edit self, found: ForkProof, source: WitnessId, own: History) {
+// `held_since` is for one that was held already.
+pub fn Evidence.hold(
+  edit self,
+  found: ForkProof,
+  source: WitnessId,
+  own: History,
+  held_since: Int? = none,
+) {
   claim every length: Size {
     @forks_within(length) == ((old self).forks_within(length) or found.forks_within(length))
   }
@@ -152,17 +159,16 @@ pub fn Evidence.hold(edit self, found: ForkProof, source: WitnessId, own: Histor
     if (old self).has_one_as_good_as(other) { @has_one_as_good_as(other) }
   }
 
-  @keep(Held { fork: found, source, since: @turns }, own)
-}
+  narrowed = found.narrowed(question => @answer(question, own))
+  var since = held_since else @turns
+  if narrowed.rank() != found.rank() {
+    if @is_stuck(Held { fork: found, source, since }) { @revived = @turns }
+    since = @turns
+  }
 
-fn Evidence.keep(edit self, taken: Held, own: History) {
-  narrowed = taken.fork.narrowed(question => @answer(question, own))
-  has_moved = narrowed.rank() != taken.fork.rank()
-  if has_moved and @is_stuck(taken) { @revived = @turns }
   if @held.any(each => each.fork.supersedes(narrowed)) { return }
   @held.retain(each => not narrowed.supersedes(each.fork))
-  since = if has_moved { @turns } else { taken.since }
-  @held.push(Held { fork: narrowed, source: taken.source, since })
+  @held.push(Held { fork: narrowed, source, since })
   if narrowed.far_side(own) is some((whole, start)) { @keep_start(whole, start) }
 }
 
@@ -181,7 +187,7 @@ pub fn Evidence.review(edit self, own: History) {
   if @reviewed_at == own.head.length { return }
   @reviewed_at = own.head.length
   before = replace(edit @held, [])
-  for each in before { @keep(each, own) }
+  for each in before { @hold(each.fork, each.source, own, each.since) }
 }
 
 fn Evidence.is_stuck(self, each: Held) -> Bool {
