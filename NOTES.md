@@ -1,7 +1,10 @@
 # Notes
 
 ## Open questions about the spec
-None.
+- Should a default run go on for two witnesses who endorse different sides of a fork, and haven't met?
+  Once they had found it, they could corroborate the entries before it. But the ticket asks what a
+  witness could corroborate "by hearing" the others, and an endorsement that contradicts its own counts
+  for nothing, so the run doesn't go on for that.
 
 ## Rules that must always hold
 1. A witness that is merely behind is never treated as evidence of a fork.
@@ -69,8 +72,7 @@ None.
 - With a quorum of half or less, witnesses who haven't met can each corroborate a different side of
   a fork.
 - In judging whether a default run goes on, a witness keeps the endorsements that it counts already,
-  even of those who have left. A longer endorsement backs all of its own, and one that contradicts its
-  own backs none of it, not even the entries before their fork.
+  even of those who have left, and a longer endorsement of its history backs all of its own.
 - The events of one round happen in the order written, before its messages arrive. Events after
   `--rounds` don't happen.
 - Each `isolate` line makes a new group, even if it names the same witnesses as an earlier one.

@@ -127,10 +127,18 @@ growing. While it shows each of the 1,000 a new and different length every 100 r
 take two and a half times as long. Restarting all 1,000 adds little time to a round, and takes their
 memory from about 70 MB to 120 MB.
 
-Three kinds of scenario are slow:
+Bisections that can't finish cost more. If 10 of the 1,000 are each shown a face of their own and then
+isolated, the run takes about twice as long, and with 50 it takes three and a half times. A default run
+that goes on for those who are behind plays up to four times as many rounds.
+
+Four kinds of scenario are slow:
 - A log with many faces that all fork early, since each pair is bisected separately. 100 witnesses
   who each saw their own take 8 seconds, and 1,000 take two minutes and 1.8 GB. The 100 take half as
   long again if they had first agreed on prefixes of different lengths.
+- Many faces together with witnesses who leave in the middle of their bisections, since the others keep
+  every proof that's stuck. If each witness has its own face of 1,000 entries, 400 take 17 seconds when
+  199 leave in round 3, and 1,000 take three and a half minutes when 100 do. Victims who come back one at
+  a time set everyone asking again, so the 50 above take two minutes if one rejoins every 200 rounds.
 - A long chain of histories that each fork from the last. 2,000 take 2 seconds, and 8,000 take half a
   minute and 2.4 GB.
 - A very late event, since every round before it is played. One in round 2^56 is never reached.
@@ -211,6 +219,10 @@ take as given that witnesses are honest, and that checkpoints are equal just whe
   four histories of 12 entries, and larger cases are tested by example. Where they're split into
   groups, a fork within a group is proved to all who stay in it, and once all have rejoined and come
   back, each has the earliest fork's exact entry.
+- That a witness with many stuck bisections asks about few in a turn and gives up on none, and that
+  when those who were cut off rejoin, all reach the earliest fork within the default rounds.
+  slow/stuck.sh times that with 1,000 witnesses, and is run by hand.
+- That a witness skips looking over its proofs only when that would change nothing.
 - That a restarted witness gets its corroboration back, in those same scenarios.
 - That with the same seed, a run with restarts and one without have the same endorsements and proofs
   in every round.
