@@ -128,7 +128,7 @@ take two and a half times as long. Restarting all 1,000 adds little time to a ro
 memory from about 70 MB to 120 MB.
 
 Bisections that can't finish cost more. If 10 of the 1,000 are each shown a face of their own and then
-isolated, the run takes about twice as long, and with 50 it takes three and a half times. A default run
+isolated, the run takes two and a half times as long, and with 50, three and a half. A default run
 that goes on for those who are behind plays up to four times as many rounds.
 
 Four kinds of scenario are slow:
