@@ -1435,3 +1435,239 @@ test "mistakes are refused" with scenarios {
     }
   })
 }
+
+test "a witness doesn't compare a proof that it's passed with its own history" with scenarios {
+  story = """
+    witnesses ann bob cat dan eve
+    history main 1000
+    history evil 1000 forks main at 613
+    history early 1000 forks main at 100
+    isolate ann bob
+    show main to ann
+    show evil to ann
+    show early to cat dan eve
+    at 50 leave ann
+    at 60 rejoin bob
+    """
+  report = """
+    FORK at entry 613.
+    The log showed both evil@613 and main@613, which differ only in that entry.
+
+    history  entries  corroborated
+    main        1000            99
+    evil        1000            99
+    early       1000           612
+
+    witness       shown       endorses   corroborated  proof
+    ann (absent)  main@1000   main@612   nothing       entry 613
+    bob           nothing     nothing    nothing       entry 613
+    cat           early@1000  early@612  early@612     entry 613
+    dan           early@1000  early@612  early@612     entry 613
+    eve           early@1000  early@612  early@612     entry 613
+
+    1,070 rounds, with a quorum of 3. 6,803 messages sent, 1,373 lost, 3 missed by absent witnesses, 981 blocked.
+    """
+  expect_report("", story, 1, report)
+}
+
+test "a trace says only that a witness is absent, if it gets a proof as it leaves" with scenarios {
+  story = """
+    witnesses ann bob
+    history main 10
+    history evil 10 forks main at 5
+    show main to ann bob
+    at 5 show evil to ann
+    at 5 leave ann
+    at 9 return ann
+    """
+  report = """
+    round 1: ann endorses main@10
+    round 1: bob endorses main@10
+    round 5: ann is absent
+    round 9: ann endorses main@4, and places a fork in entry 5
+    round 10: bob endorses main@4, and places a fork in entry 5
+
+    FORK at entry 5.
+    The log showed both evil@5 and main@5, which differ only in that entry.
+
+    history  entries  corroborated
+    main          10             4
+    evil          10             4
+
+    witness  shown    endorses  corroborated  proof
+    ann      main@10  main@4    main@4        entry 5
+    bob      main@10  main@4    main@4        entry 5
+
+    12 rounds, with a quorum of 2. 34 messages sent, 0 lost, 6 missed by absent witnesses.
+    """
+  expect_report("--loss 0 --delay 1 --rounds 12 --trace", story, 1, report)
+}
+
+test "a default run doesn't go on for witnesses on different sides of a fork" with scenarios {
+  story = """
+    witnesses ann bob
+    history main 10
+    history evil 10 forks main at 6
+    show main to ann
+    show evil to bob
+    """
+  report = """
+    No witness found a fork.
+
+    history  entries  corroborated
+    main          10             0
+    evil          10             0
+
+    witness  shown    endorses  corroborated  proof
+    ann      main@10  main@10   nothing       none
+    bob      evil@10  evil@10   nothing       none
+
+    1,005 rounds, with a quorum of 2. 2,010 messages sent, 2,010 lost, 0 missed by absent witnesses.
+    """
+  expect_report("--loss 100", story, 0, report)
+}
+
+test "a default run stops going on once the quorum has been heard" with scenarios {
+  story = """
+    witnesses ann bob cat
+    history main 10
+    show main to ann bob
+    leave cat
+    """
+  report = """
+    No witness found a fork.
+
+    history  entries  corroborated
+    main          10            10
+
+    witness       shown    endorses  corroborated  proof
+    ann           main@10  main@10   main@10       none
+    bob           main@10  main@10   main@10       none
+    cat (absent)  nothing  nothing   nothing       none
+
+    1,013 rounds, with a quorum of 2. 2,029 messages sent, 2,017 lost, 9 missed by absent witnesses.
+    """
+  expect_report("--loss 99 --delay 1 --seed 350", story, 0, report)
+}
+
+test "an old copy of a finished bisection gives a warning once those who finished it have left"
+    with scenarios {
+  story = """
+    witnesses ann bob cat dan
+    history main 100
+    history evil 100 forks main at 100
+    show main@99 to ann bob
+    isolate cat dan
+    show main to cat
+    show evil to dan
+    at 4 leave cat dan
+    at 50 show main to ann
+    at 50 show evil to bob
+    at 60 leave ann bob
+    """
+  report = """
+    FORK at entry 100.
+    The log showed both evil@100 and main@100, which differ only in that entry.
+    Another bisection is unfinished, so there may be a fork as early as entry 1.
+
+    history  entries  corroborated
+    main         100             0
+    evil         100             0
+
+    witness       shown     endorses  corroborated  proof
+    ann (absent)  main@100  main@99   nothing       entry 100
+    bob (absent)  evil@100  main@99   nothing       entry 100
+    cat (absent)  main@100  nothing   nothing       entries 1 to 100
+    dan (absent)  evil@100  nothing   nothing       entries 1 to 100
+
+    100 rounds, with a quorum of 3. 176 messages sent, 0 lost, 5 missed by absent witnesses, 78 blocked.
+    """
+  expect_report("--loss 0 --delay 1 --rounds 100", story, 1, report)
+}
+
+test "a witness's row counts the unfinished proofs that it holds besides its best" with scenarios {
+  story = """
+    witnesses ann bob cat dan
+    history main 1000
+    history one 1000 forks main at 200
+    history two 1000 forks main at 400
+    history three 1000 forks main at 600
+    show main to ann
+    show one to bob
+    show two to cat
+    show three to dan
+    at 3 leave bob cat dan
+    """
+  report = """
+    FORK somewhere in entries 1 to 1000.
+    The log showed both main@1000 and two@1000, and their bisection is unfinished.
+
+    history  entries  corroborated
+    main        1000             0
+    one         1000             0
+    two         1000             0
+    three       1000             0
+
+    witness       shown       endorses  corroborated  proof
+    ann           main@1000   nothing   nothing       entries 1 to 1000, and 2 more unfinished
+    bob (absent)  one@1000    one@1000  nothing       none
+    cat (absent)  two@1000    two@1000  nothing       none
+    dan (absent)  three@1000  nothing   nothing       entries 1 to 1000, and 1 more unfinished
+
+    300 rounds, with a quorum of 3. 1,151 messages sent, 0 lost, 1,140 missed by absent witnesses.
+    """
+  expect_report("--loss 0 --delay 1 --rounds 300 --seed 7", story, 1, report)
+}
+
+test "a scenario's file may have CR LF, comments and names that aren't ASCII" with scenarios {
+  story = "witnesses zoë 李雷\r\nhistory main 5  # no forks line\r\nhistory other 3\r\n"
+    + "show main to zoë\r\nshow other to 李雷\r\n"
+  report = """
+    FORK at entry 1.
+    The log showed both main@1 and other@1, which differ only in that entry.
+
+    history  entries  corroborated
+    main           5             0
+    other          3             0
+
+    witness  shown    endorses  corroborated  proof
+    zoë      main@5   nothing   nothing       entry 1
+    李雷     other@3  nothing   nothing       entry 1
+
+    The log had shown both sides of entry 1 by round 1.
+    Witnesses warned: 2 of 2, first in round 2, last in round 3.
+
+    witness  warned  trusted  first  last  rounds
+    zoë      2       -        -      -     0
+    李雷     3       -        -      -     0
+
+    10 rounds, with a quorum of 2. 54 messages sent, 0 lost, 0 missed by absent witnesses.
+    """
+  with_tool(() => {
+    scenarios.write_file("story.txt", story)
+    expect run_command("story.txt --loss 0 --delay 1 --rounds 10 --exposure")
+      == CommandResult { exit_code: 1, stdout: "{report}\n" }
+  })
+}
+
+test "a run of one round and one witness is traced and reported" with scenarios {
+  story = """
+    witnesses ann
+    history main 3
+    show main to ann
+    """
+  report = """
+    round 1: ann endorses main@3
+
+    No witness found a fork.
+
+    history  entries  corroborated
+    main           3             3
+
+    witness  shown   endorses  corroborated  proof
+    ann      main@3  main@3    main@3        none
+
+    1 round, with a quorum of 1. 0 messages sent, 0 lost, 0 missed by absent witnesses.
+    """
+  expect_report("--rounds 1 --trace", story, 0, report)
+}
