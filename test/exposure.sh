@@ -2,23 +2,15 @@
 # 1,000 witnesses, each a different way along one of two histories. A majority is cut off for good,
 # so the fork is never found, and --exposure has a quorum to follow in every round.
 set -eu
+. "$(dirname "$0")/helpers.sh"
 
-longest=72057594037927936
 {
-  echo "history main $longest"
-  echo "history evil $longest forks main at 613"
-  for n in $(seq 1000); do
-    if [ "$n" -le 700 ]; then side=evil; else side=main; fi
-    echo "witnesses w$n"
-    echo "show $side@$((longest - n * 987654321987)) to w$n"
-  done
-  echo "isolate" $(seq -f 'w%g' 700)
+  two_long_histories 613 $(seq 700)
+  echo isolate $(seq -f 'w%g' 700)
 } > story
 
-"$PROGRAM" story > plain
-times > first
-"$PROGRAM" story --exposure > out
-times > both
+timed plain.seconds "$PROGRAM" story > plain
+timed exposure.seconds "$PROGRAM" story --exposure > out
 
 grep -qx 'Witnesses warned: 0 of 1000.' out
 test "$(grep -cE '^w[0-9]+ +never +- +- +- +0$' out)" = 300
@@ -31,9 +23,5 @@ test "$(wc -l < trusted)" = 700
 cmp expected trusted
 sed '/^The log had shown/,/^w1000 /d' out | cat -s | cmp - plain
 
-# It may take about twice as long. Processor time varies less than the clock on a busy machine.
-seconds() { awk -F '[ms ]' 'NR == 2 { print 60 * $1 + $2 }' "$1"; }
-awk -v first="$(seconds first)" -v both="$(seconds both)" 'BEGIN {
-  print first " s without --exposure, and " both - first " s with it"
-  exit (both - first > 2.5 * first)
-}'
+# It may take about twice as long.
+expect_slowdown_within 2.5 --exposure plain.seconds exposure.seconds

@@ -2,16 +2,10 @@
 # 1,000 witnesses on two histories of 2^56 entries all restart while they bisect, and again once the
 # fork is proved. They keep the proof, and the default rounds leave time to get their quorum back.
 set -eu
+. "$(dirname "$0")/helpers.sh"
 
-longest=72057594037927936
 {
-  echo "history main $longest"
-  echo "history evil $longest forks main at 123456789012"
-  for n in $(seq 1000); do
-    if [ $((n % 2)) = 0 ]; then side=main; else side=evil; fi
-    echo "witnesses w$n"
-    echo "show $side@$((longest - n * 987654321987)) to w$n"
-  done
+  two_long_histories 123456789012 $(seq 1 2 1000)
   for round in 20 40 1500; do echo "at $round restart" $(seq -f 'w%g' 1000); done
 } > story
 
@@ -19,9 +13,7 @@ longest=72057594037927936
 expect_corroborated() {
   corroborated=$1
   shift
-  code=0
-  "$PROGRAM" story "$@" > out || code=$?
-  test "$code" = 1
+  expect_fork story "$@"
   test "$(grep -cE " main@123456789011 +$corroborated +entry 123456789012\$" out)" = 1000
 }
 

@@ -2,6 +2,7 @@
 # The log shows each victim a face of its own, and cuts it off in round 4. Everyone else is left with
 # bisections that can't finish, which may make the run about five times as long at most.
 set -eu
+. "$(dirname "$0")/helpers.sh"
 
 witnesses=${1:-500}
 victims=${2:-50}
@@ -17,25 +18,11 @@ victims=${2:-50}
 { cat plain; seq -f 'at 4 isolate w%g' "$victims"; } > attack
 { cat attack; echo at 1000 rejoin $(seq -f 'w%g' "$victims"); } > reunion
 
-expect_fork() {
-  code=0
-  "$PROGRAM" "$1" > out || code=$?
-  test "$code" = 1
-}
-
-expect_fork plain
-times > first
-expect_fork attack
-times > both
+timed plain.seconds expect_fork plain
+timed attack.seconds expect_fork attack
 test "$(head -n 1 out)" = 'FORK somewhere in entries 1 to 1000000.'
 test "$(grep -cE '^(main|f[0-9]+) +1000000 +0$' out)" = $((victims + 1))
-
-# Processor time varies less than the clock on a busy machine.
-seconds() { awk -F '[ms ]' 'NR == 2 { print 60 * $1 + $2 }' "$1"; }
-awk -v first="$(seconds first)" -v both="$(seconds both)" 'BEGIN {
-  print first " s without the isolation, and " both - first " s with it"
-  exit (both - first > 5 * first)
-}'
+expect_slowdown_within 5 'the isolation' plain.seconds attack.seconds
 
 expect_fork reunion
 test "$(grep -cE ' main@19996 +main@19996 +entry 19997$' out)" = "$witnesses"
