@@ -3,4 +3,6 @@
 # built program's path in PROGRAM.
 set -eu
 
-for victims in 10 50; do "$(dirname "$0")/../test/stuck.sh" 1000 "$victims"; done
+stuck=$(dirname "$0")/../test/stuck.sh
+"$stuck" 1000 10 5  # Ten victims take two to two and a half times as long.
+"$stuck" 1000 50 12
