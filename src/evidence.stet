@@ -1,9 +1,7 @@
 // The proofs that one witness holds, and the answers that it has collected to narrow them.
 import ./fork { ForkProof }
 import ./log { Answer, Checkpoint, History, Question }
-
-// A witness's position in the list of all witnesses.
-pub type WitnessId = Size
+import ./witness_id { WitnessId }
 
 // `source` brought the disagreement to light, so it's the likeliest to have the answers.
 // `since` is how many turns the witness had taken when it got this proof, or last narrowed it.

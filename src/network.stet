@@ -1,9 +1,9 @@
 // A network that loses, delays and reorders messages, the same way each time for a given seed.
 // It carries nothing from one group of witnesses to another.
 import random
-import ./evidence { WitnessId }
 import ./log { Checkpoint }
 import ./witness { Envelope }
+import ./witness_id { WitnessId }
 
 pub type Round = Int where it >= 1
 pub type Percent = Int where 0 <= it <= 100

@@ -1,7 +1,6 @@
 // What the command prints. Proofs and endorsements are taken only from the witnesses. The scenario
 // gives the names, how much of each history a witness's finding covers, and the exposure's entry.
 import unicode
-import ./evidence { WitnessId }
 import ./exposure { Exposure }
 import ./fork { ForkProof }
 import ./log { Answer, Checkpoint, History, Question, empty_prefix }
@@ -9,6 +8,7 @@ import ./scenario { Scenario }
 import ./simulation { Simulation, corroborated_has_a_quorum, majorities_never_back_both_sides }
 import ./tally { Quorum }
 import ./witness { Witness }
+import ./witness_id { WitnessId }
 
 // The best proof that any of the witnesses holds, whether present or not.
 pub fn best_proof(witnesses: [Witness]) -> ForkProof? {

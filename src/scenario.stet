@@ -1,8 +1,8 @@
 // Reads the story of a run: who the witnesses are, what the log shows them, and who is away,
 // cut off or restarted when. README.md describes the format.
-import ./evidence { WitnessId }
 import ./log { Checkpoint, History }
 import ./network { Group, Round }
+import ./witness_id { WitnessId }
 
 pub type Action = show(History) | leave | come_back | isolate(Group) | rejoin | restart
 pub data Event { round: Round, witness: WitnessId, action: Action }

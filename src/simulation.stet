@@ -1,12 +1,12 @@
 // Plays a scenario, a round at a time. This is the only code that sees all the witnesses at once
 // while they run, and it tells them nothing but what the log and the network deliver.
 import random
-import ./evidence { WitnessId }
 import ./log { Checkpoint, empty_prefix }
 import ./network { Conditions, Network, Round }
 import ./scenario { Event, Scenario, shows_only }
 import ./tally { Quorum }
 import ./witness { Envelope, Witness, quorum_is_among }
+import ./witness_id { WitnessId }
 
 pub type Simulation {
   pub readonly round: Size = 0,  // the last one that was played

@@ -1,6 +1,6 @@
 // Counts endorsements of one history.
 import sorted { SortedMap }
-import ./evidence { WitnessId }
+import ./witness_id { WitnessId }
 
 pub type Quorum = Int where it >= 1
 

@@ -1,9 +1,10 @@
 // The rules that each witness follows. A witness knows nothing of the network: it's given events,
 // and returns the messages that it wants sent. Any of them may be lost, repeated or overtaken.
-import ./evidence { Evidence, WitnessId }
+import ./evidence { Evidence }
 import ./fork { ForkProof }
 import ./log { Answer, Checkpoint, History, Question }
 import ./tally { Quorum, Tally }
+import ./witness_id { WitnessId }
 
 // Where a witness stands. Comparing `seen` finds forks, and it goes on doing so while an unfinished
 // bisection holds `endorsed` back.
