@@ -1,6 +1,7 @@
 // The proofs that one witness holds, and the answers that it has collected to narrow them.
+import ./answers { Answers }
 import ./fork { ForkProof }
-import ./log { Answer, Checkpoint, History, Question }
+import ./log { Answer, History, Question }
 import ./witness_id { WitnessId }
 
 // `source` brought the disagreement to light, so it's the likeliest to have the answers.
@@ -13,29 +14,20 @@ const patience = 100
 // A witness with more stuck bisections than this takes them in rotation, one a turn.
 const max_stuck = 2
 
+// Until one of these changes, the witness can answer nothing new.
+data Knowledge { own_length: Size, revision: Int }
+
 // One proof isn't always enough to keep. While a proof is still wide, its fork may be earlier than
 // that of a shorter one.
 pub type Evidence {
   pub readonly held: List<Held> = [],
-  // These are kept after they're used. They narrow a stale copy of a proof at once, and they let
-  // others finish the same bisection after the witness who gave them has left.
-  answers: Map<Question, Answer> = Map(),
-  // The entries that the far side of a bisection is known to begin with. A bisection that starts
-  // after agreed entries never asks about them, so these stand in for the answers that it skipped.
-  starts: Map<Checkpoint, History> = Map(),
-  // Histories that the log showed the witness, and that contradict its own. It may be the only one
-  // left who can answer about them.
-  rivals: List<History> = [],
-  // How long the witness's own history was at the last review, or none if it has learned more
-  // since.
-  reviewed_at: Size? = none,
-  turns: Int = 0,  // how many the witness has taken
+  answers: Answers = Answers.new(),
+  reviewed_with: Knowledge? = none,  // what the witness knew at the last review
+  turns: Int = 0,                    // how many the witness has taken
   // What `turns` was when a stuck bisection last moved again. Whoever was missing may be back, so
   // the others get another chance too.
   revived: Int = 0,
 }
-  claim every question, answer in @answers { answer.question == question }
-  claim every whole, start in @starts { start.head.is_prefix_of(whole) }
 
 pub fn Evidence.new() -> Evidence {
   claim result.held.is_empty()
@@ -100,37 +92,19 @@ pub fn Evidence.answer(self, question: Question, own: History) -> Answer? {
   claim if result is some(found) { found.question == question }
   claim if own.answer(question) is not none { result is not none }
 
-  own.answer(question)
-    else @answers.get(question)
-    else @starts.get(question.whole)?.answer_as_start(question)
-    else @rivals.first_where(rival => rival.has(question.whole))?.answer(question)
+  own.answer(question) else @answers.look_up(question)
 }
 
 pub fn Evidence.keep_rival(edit self, history: History) {
   claim @held == old @held
 
-  if @rivals.any(rival => rival.has(history.head)) { return }
-  @rivals.retain(rival => not history.has(rival.head))
-  @rivals.push(history)
-  @reviewed_at = none
+  @answers.add(:rival(history))
 }
 
 pub fn Evidence.learn(edit self, answer: Answer) {
   claim @held == old @held
 
-  @answers[answer.question] = answer
-  @reviewed_at = none
-  start = @starts.get(answer.question.whole) else return
-  if start.head.length <= answer.prefix.length { @keep_start(answer.prefix, start) }
-}
-
-fn Evidence.keep_start(edit self, whole: Checkpoint, start: History) {
-  proved require start.head.is_prefix_of(whole)
-
-  known = @starts.get(whole)?.head.length else 0
-  if start.head.length <= known { return }
-  @starts[whole] = start
-  @reviewed_at = none
+  @answers.add(:answer(answer))
 }
 
 // Narrows a proof as far as can be done without asking, and keeps it unless it adds nothing.
@@ -167,7 +141,7 @@ pub fn Evidence.hold(
   if @held.any(each => each.fork.supersedes(narrowed)) { return }
   @held.retain(each => not narrowed.supersedes(each.fork))
   @held.push(Held { fork: narrowed, source, since })
-  if narrowed.far_side(own) is some((whole, start)) { @keep_start(whole, start) }
+  if narrowed.far_side(own) is some((whole, start)) { @answers.add(:start(whole, start)) }
 }
 
 // Narrows every proof by what has been learned since it was taken.
@@ -182,8 +156,9 @@ pub fn Evidence.review(edit self, own: History) {
   }
 
   // A review compares every proof with every other, which is too slow to do for nothing each turn.
-  if @reviewed_at == own.head.length { return }
-  @reviewed_at = own.head.length
+  knowledge = Knowledge { own_length: own.head.length, revision: @answers.revision }
+  if @reviewed_with == knowledge { return }
+  @reviewed_with = knowledge
   before = replace(edit @held, [])
   for each in before { @hold(each.fork, each.source, own, each.since) }
 }

@@ -152,10 +152,10 @@ test "a review is skipped only if it would change nothing" (finds: List<Find>) {
     if find is :growth(length) and length > own.head.length { own = honest().shortened(length) }
     evidence.come_by(find, faces, own)
 
-    var quick = copy evidence, full = Evidence { ..evidence, reviewed_at: none }
+    var quick = copy evidence, full = Evidence { ..evidence, reviewed_with: none }
     quick.review(own)
     full.review(own)
-    expect quick.held == full.held and quick.starts == full.starts
+    expect quick.held == full.held and quick.answers == full.answers
   }
 }
 
