@@ -1,18 +1,14 @@
-// The proofs that one witness holds, and the answers that it has collected to narrow them.
+// The proofs that one witness holds, and what it asks in order to narrow them. answers.stet stores
+// what it has been told, and pacer.stet says when a bisection that's stuck is asked about.
 import ./answers { Answers }
 import ./fork { ForkProof }
 import ./log { Answer, History, Question }
+import ./pacer { Pacer, Turn }
 import ./witness_id { WitnessId }
 
 // `source` brought the disagreement to light, so it's the likeliest to have the answers.
-// `since` is how many turns the witness had taken when it got this proof, or last narrowed it.
-pub data Held { fork: ForkProof, source: WitnessId, since: Int }
-
-// A bisection is stuck once it has been asked about in this many turns, and has got no further.
-const patience = 100
-
-// A witness with more stuck bisections than this takes them in rotation, one a turn.
-const max_stuck = 2
+// `moved_at` is when the witness got this proof, or last narrowed it.
+pub data Held { fork: ForkProof, source: WitnessId, moved_at: Turn }
 
 // Until one of these changes, the witness can answer nothing new.
 data Knowledge { own_length: Size, revision: Int }
@@ -23,10 +19,7 @@ pub type Evidence {
   pub readonly held: List<Held> = [],
   answers: Answers = Answers.new(),
   reviewed_with: Knowledge? = none,  // what the witness knew at the last review
-  turns: Int = 0,                    // how many the witness has taken
-  // What `turns` was when a stuck bisection last moved again. Whoever was missing may be back, so
-  // the others get another chance too.
-  revived: Int = 0,
+  pacer: Pacer = Pacer.new(),
 }
 
 pub fn Evidence.new() -> Evidence {
@@ -108,14 +101,7 @@ pub fn Evidence.learn(edit self, answer: Answer) {
 }
 
 // Narrows a proof as far as can be done without asking, and keeps it unless it adds nothing.
-// `held_since` is for one that was held already.
-pub fn Evidence.hold(
-  edit self,
-  found: ForkProof,
-  source: WitnessId,
-  own: History,
-  held_since: Int? = none,
-) {
+pub fn Evidence.hold(edit self, found: ForkProof, source: WitnessId, own: History) {
   claim every length: Size {
     @forks_within(length) == ((old self).forks_within(length) or found.forks_within(length))
   }
@@ -132,16 +118,29 @@ pub fn Evidence.hold(
   }
 
   narrowed = found.narrowed(question => @answer(question, own))
-  var since = held_since else @turns
-  if narrowed.rank() != found.rank() {
-    if @is_stuck(Held { fork: found, source, since }) { @revived = @turns }
-    since = @turns
+  @keep(Held { fork: narrowed, source, moved_at: @pacer.now }, own)
+}
+
+// Keeps a proof unless one that's held supersedes it, and drops those that it supersedes.
+fn Evidence.keep(edit self, take new: Held, own: History) {
+  // These are `hold`'s claims. `review` needs them for each proof that it puts back.
+  claim every length: Size {
+    @forks_within(length) == ((old self).forks_within(length) or new.fork.forks_within(length))
   }
 
-  if @held.any(each => each.fork.supersedes(narrowed)) { return }
-  @held.retain(each => not narrowed.supersedes(each.fork))
-  @held.push(Held { fork: narrowed, source, since })
-  if narrowed.far_side(own) is some((whole, start)) { @answers.add(:start(whole, start)) }
+  claim every length: Size {
+    if (old self).clears(length) and length <= new.fork.agreed { @clears(length) }
+  }
+
+  claim @has_one_as_good_as(new.fork)
+  claim every other: ForkProof {
+    if (old self).has_one_as_good_as(other) { @has_one_as_good_as(other) }
+  }
+
+  if @held.any(each => each.fork.supersedes(new.fork)) { return }
+  @held.retain(each => not new.fork.supersedes(each.fork))
+  if new.fork.far_side(own) is some((whole, start)) { @answers.add(:start(whole, start)) }
+  @held.push(new)
 }
 
 // Narrows every proof by what has been learned since it was taken.
@@ -160,11 +159,17 @@ pub fn Evidence.review(edit self, own: History) {
   if @reviewed_with == knowledge { return }
   @reviewed_with = knowledge
   before = replace(edit @held, [])
-  for each in before { @hold(each.fork, each.source, own, each.since) }
+  for each in before {
+    narrowed = each.fork.narrowed(question => @answer(question, own))
+    has_moved = narrowed.rank() != each.fork.rank()
+    if has_moved { @pacer.note_progress(each.moved_at) }
+    moved_at = if has_moved { @pacer.now } else { each.moved_at }
+    @keep(Held { fork: narrowed, source: each.source, moved_at }, own)
+  }
 }
 
 fn Evidence.is_stuck(self, each: Held) -> Bool {
-  not each.fork.is_exact() and @turns - max(each.since, @revived) >= patience
+  not each.fork.is_exact() and @pacer.is_stuck(each.moved_at)
 }
 
 // Returns the questions to ask in this turn, each with its proof's source.
@@ -173,8 +178,8 @@ pub fn Evidence.open_questions(self, own: History) -> List<(Question, WitnessId)
   var open = List<(Question, WitnessId)>(), place = 0
   for each in @held {
     if each.fork.is_exact() { continue }
-    if stuck_count > max_stuck and @is_stuck(each) {
-      is_due = place == @turns % stuck_count
+    if @is_stuck(each) {
+      is_due = @pacer.is_due(place, stuck_count)
       place += 1
       if not is_due { continue }
     }
@@ -191,5 +196,5 @@ pub fn Evidence.open_questions(self, own: History) -> List<(Question, WitnessId)
 pub fn Evidence.end_turn(edit self) {
   claim @held == old @held
 
-  @turns += 1
+  @pacer.end_turn()
 }
