@@ -7,6 +7,7 @@ import io
 import system
 import ./contradiction
 import ./exposure { Exposure }
+import ./findings
 import ./log { Checkpoint }
 import ./network { Conditions, Percent, Round }
 import ./report
@@ -112,7 +113,7 @@ fn run(options: Options) -> Bool {
   if options.trace { Console.print("") }
   section = if options.exposure { report.exposure_section(story, world, watcher) } else { none }
   Console.print(report.render(story, world, quorum, section).trim_end())
-  report.best_proof(world.witnesses) is not none
+  findings.best_proof(world.witnesses) is not none
 }
 
 fn main() -> u8 {
