@@ -14,6 +14,7 @@ import ./report
 import ./scenario { Scenario }
 import ./simulation { Simulation }
 import ./tally { Quorum }
+import ./trace { Tracer }
 
 // Simulates witnesses who gossip about a build log, and reports any fork that they prove.
 data Options {
@@ -96,7 +97,7 @@ fn run(options: Options) -> Bool {
   var extensions_left = if options.rounds is none { max_extensions } else { 0 }
   var watcher = if options.exposure { watch_exposure(story, rounds, quorum) } else { none }
   var world = Simulation.new(story, conditions, options.seed, watched: watcher.map(_ => quorum))
-  var tracer = report.Tracer.new(story, world)
+  var tracer = Tracer.new(story, world)
   while world.round < rounds {
     world.play_round()
     if edit watcher is some(watching) { watching.observe(world) }

@@ -69,6 +69,18 @@ fn whereabouts(simulation: Simulation, id: WitnessId) -> Str {
   if simulation.network.group_of(id) is none { "" } else { " (isolated)" }
 }
 
+fn location(found: ForkProof) -> Text {
+  if found.is_exact() { return "entry {found.length()}" }
+  "entries {found.agreed + 1} to {found.length()}"
+}
+
+// Any proofs besides the best are unfinished, and they explain an endorsement that stops short.
+pub fn describe_proofs(witness: Witness) -> Text? {
+  best = location(try witness.evidence.best())
+  others = witness.evidence.held.size - 1
+  if others == 0 { best } else { "{best}, and {others} more unfinished" }
+}
+
 // `watched` is none if the log never contradicted itself.
 pub fn exposure_section(scenario: Scenario, simulation: Simulation, watched: Exposure?) -> Text {
   found = watched else return "The log never contradicted itself.\n"
@@ -97,46 +109,6 @@ pub fn exposure_section(scenario: Scenario, simulation: Simulation, watched: Exp
   "The log had shown both sides of entry {entry} by round {round}.\n"
     + "Witnesses warned: {warnings.size} of {found.records.size}{span}.\n\n"
     + unicode.format_table(rows, [])
-}
-
-// Follows a run, and says whose position changes.
-pub type Tracer { names: List<Text>, positions: List<Text> }
-
-pub fn Tracer.new(scenario: Scenario, simulation: Simulation) -> Tracer {
-  positions = simulation.witnesses.map(witness => position(simulation, witness))
-  Tracer { names: scenario.witnesses, positions }
-}
-
-// Returns a line for each witness whose position has changed since the last call.
-pub fn Tracer.changes(edit self, simulation: Simulation) -> List<Text> {
-  var lines = List<Text>()
-  for id, witness in simulation.witnesses {
-    now = position(simulation, witness)
-    if now == @positions[id] { continue }
-    lines.push("round {simulation.round}: {@names[id]} {now}")
-    @positions[id] = now
-  }
-
-  lines
-}
-
-fn position(simulation: Simulation, witness: Witness) -> Text {
-  if not simulation.is_present[witness.id] { return "is absent" }
-  endorsement = "endorses {witness.endorsed()}"
-  proofs = describe_proofs(witness) else return endorsement
-  "{endorsement}, and places a fork in {proofs}"
-}
-
-fn location(found: ForkProof) -> Text {
-  if found.is_exact() { return "entry {found.length()}" }
-  "entries {found.agreed + 1} to {found.length()}"
-}
-
-// Any proofs besides the best are unfinished, and they explain an endorsement that stops short.
-fn describe_proofs(witness: Witness) -> Text? {
-  best = location(try witness.evidence.best())
-  others = witness.evidence.held.size - 1
-  if others == 0 { best } else { "{best}, and {others} more unfinished" }
 }
 
 fn statistics(scenario: Scenario, simulation: Simulation, quorum: Quorum) -> Text {
