@@ -6,6 +6,7 @@ import cli
 import io
 import system
 import ./contradiction
+import ./deadline { Deadline }
 import ./exposure { Exposure }
 import ./findings
 import ./log { Checkpoint }
@@ -39,18 +40,6 @@ fn read_scenario(file: cli.FileOrDash) -> Scenario {
   text = bytes.utf8() else fail BadInput { message: "the scenario isn't UTF-8" }
   scenario.parse(text) catch problem { fail BadInput { message: "{problem}" } }
 }
-
-// A quorum may need every witness who is present, and meeting all n at random takes n log n rounds.
-fn rounds_to_meet(count: Size) -> Int { count * max(2, count.bit_width() - 1) }
-
-// With the default loss and delay, 1,000 rounds are ample for bisecting the longest history.
-fn default_rounds(story: Scenario) -> Int {
-  (story.events.last()?.round else 0) + 1000 + rounds_to_meet(story.witnesses.size)
-}
-
-// A witness that's behind can count only the replies to its own gossip, so it may need longer. This
-// is how many more times a default run gives everyone the rounds to meet.
-const max_extensions = 3
 
 // Returns none if the log never contradicts itself in these rounds, so there's nothing to watch.
 fn watch_exposure(story: Scenario, rounds: Int, quorum: Quorum) -> Exposure? {
@@ -93,21 +82,20 @@ fn run(options: Options) -> Bool {
   }
 
   conditions = Conditions { loss: options.loss, max_delay: options.delay }
-  var rounds: Int = options.rounds else default_rounds(story)
-  var extensions_left = if options.rounds is none { max_extensions } else { 0 }
-  var watcher = if options.exposure { watch_exposure(story, rounds, quorum) } else { none }
+  var deadline = Deadline(story, options.rounds)
+  var watcher = if options.exposure {
+    watch_exposure(story, deadline.last_round, quorum)
+  } else {
+    none
+  }
+
   var world = Simulation.new(story, conditions, options.seed, watched: watcher.map(_ => quorum))
   var tracer = Tracer.new(story, world)
-  while world.round < rounds {
+  while deadline.allows_another_round(world, quorum) {
     world.play_round()
     if edit watcher is some(watching) { watching.observe(world) }
     if options.trace {
       for line in tracer.changes(world) { Console.print(line) }
-    }
-
-    if world.round == rounds and extensions_left > 0 and world.could_corroborate_more(quorum) {
-      extensions_left -= 1
-      rounds += rounds_to_meet(count)
     }
   }
 

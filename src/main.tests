@@ -612,17 +612,6 @@ test "by default, there's time to bisect the longest history" with scenarios {
   })
 }
 
-type Crowd = Int where 2 <= it <= 100_000
-
-test "by default, a witness has time to hear from every other, however many" (count: Crowd) {
-  story = Scenario { witnesses: List.filled(count, ""), histories: Map(), events: [] }
-
-  // In a round, the other's gossip may reach it, or the reply to its own. A fifth are lost.
-  chance = (0.8 + 0.8 * 0.8) / F64(count)
-  expected_unheard = F64(count - 1) * (1.0 - chance).pow(F64(default_rounds(story)))
-  expect expected_unheard < 0.001
-}
-
 test "a lone witness catches a log that changes its story" with scenarios {
   story = "witnesses ann\n{two_histories}show main to ann\nat 5 show evil to ann"
   with_tool(() => {
