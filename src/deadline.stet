@@ -20,7 +20,7 @@ pub type Deadline { pub readonly last_round: Int, extensions_left: Int }
 
 // `chosen` is the user's --rounds, which is never extended.
 pub fn Deadline.new(story: Scenario, chosen: Round?) -> Deadline {
-  // Extending a run never brings in another event.
+  // A run is only ever extended after its last event.
   claim result.extensions_left == 0 or result.last_round > (story.events.last()?.round else 0)
 
   match chosen {

@@ -2,6 +2,7 @@
 // watches a run, so it can't change one.
 import ./contradiction { Contradiction }
 import ./network { Round }
+import ./scenario { Scenario }
 import ./simulation { Simulation }
 import ./tally { Quorum }
 
@@ -51,13 +52,13 @@ pub type Exposure {
 }
   claim every record in @records { record.entry == @contradiction.entry }
 
-pub fn Exposure.new(contradiction: Contradiction, witness_count: Size, quorum: Quorum) -> Exposure {
+fn Exposure.new(contradiction: Contradiction, witness_count: Size, quorum: Quorum) -> Exposure {
   records = List.filled(witness_count, Record { entry: contradiction.entry })
   Exposure { contradiction, quorum, records }
 }
 
 // Judges every witness, present or not, at the end of the round that was just played.
-pub fn Exposure.observe(edit self, simulation: Simulation) {
+fn Exposure.observe(edit self, simulation: Simulation) {
   require simulation.round >= 1, simulation.witnesses.size == @records.size
 
   // Each record gains what a report would say of its witness now.
@@ -80,4 +81,23 @@ pub fn Exposure.observe(edit self, simulation: Simulation) {
       corroborated: witness.corroborated_length(@quorum),
     })
   }
+}
+
+// What a run does about --exposure.
+pub type Watch = not_asked | no_contradiction | watching(Exposure)
+
+// Watches for the earliest contradiction among all that the log shows in this many rounds.
+pub fn Watch.start(scenario: Scenario, rounds: Int, quorum: Quorum) -> Watch {
+  shown = contradiction.showings(scenario, rounds)
+  found = contradiction.earliest(shown) else return :no_contradiction
+  :watching(Exposure.new(found, scenario.witnesses.size, quorum))
+}
+
+// The quorum that `observe` asks every witness about, if it asks at all.
+pub fn Watch.quorum(self) -> Quorum? {
+  if self is :watching(exposure) { exposure.quorum } else { none }
+}
+
+pub fn Watch.observe(edit self, simulation: Simulation) {
+  if edit self is :watching(exposure) { exposure.observe(simulation) }
 }

@@ -5,9 +5,8 @@
 import cli
 import io
 import system
-import ./contradiction
 import ./deadline { Deadline }
-import ./exposure { Exposure }
+import ./exposure { Watch }
 import ./findings
 import ./log { Checkpoint }
 import ./network { Conditions, Percent, Round }
@@ -41,10 +40,47 @@ fn read_scenario(file: cli.FileOrDash) -> Scenario {
   scenario.parse(text) catch problem { fail BadInput { message: "{problem}" } }
 }
 
-// Returns none if the log never contradicts itself in these rounds, so there's nothing to watch.
-fn watch_exposure(story: Scenario, rounds: Int, quorum: Quorum) -> Exposure? {
-  found = try contradiction.earliest(contradiction.showings(story, rounds))
-  Exposure.new(found, story.witnesses.size, quorum)
+fn choose_quorum(chosen: Quorum?, count: Size) -> Quorum {
+  quorum = chosen else tally.majority_of(count)
+  if quorum > count {
+    fail BadInput {
+      message: "--quorum is {quorum}, but the scenario has only {count.with_noun("witness", "witnesses")}",
+    }
+  }
+
+  quorum
+}
+
+// Plays the scenario to its end, and prints the trace if that was asked for.
+fn play(story: Scenario, options: Options, quorum: Quorum) -> (Simulation, Watch) {
+  claim result.0.witnesses.size == story.witnesses.size
+  claim every whole: Checkpoint {
+    if scenario.shows_only(story.events, whole) { result.0.is_calm(whole) }
+  }
+
+  var deadline = Deadline(story, options.rounds)
+
+  // Only a default run is extended, and its deadline is already after the last event. So the log
+  // shows nothing in an extension that the watch could miss.
+  var watch: Watch = if options.exposure {
+    Watch.start(story, deadline.last_round, quorum)
+  } else {
+    :not_asked
+  }
+
+  conditions = Conditions { loss: options.loss, max_delay: options.delay }
+  var world = Simulation.new(story, conditions, options.seed, watched: watch.quorum())
+  var tracer = Tracer.new(story, world)
+  while deadline.allows_another_round(world, quorum) {
+    world.play_round()
+    watch.observe(world)
+    if options.trace {
+      for line in tracer.changes(world) { Console.print(line) }
+    }
+  }
+
+  if options.trace { Console.print("") }
+  (world, watch)
 }
 
 // Returns whether a fork was found.
@@ -73,35 +109,9 @@ fn run(options: Options) -> Bool {
   }
 
   story = read_scenario(options.file)
-  count = story.witnesses.size
-  quorum = options.quorum else tally.majority_of(count)
-  if quorum > count {
-    fail BadInput {
-      message: "--quorum is {quorum}, but the scenario has only {count.with_noun("witness", "witnesses")}",
-    }
-  }
-
-  conditions = Conditions { loss: options.loss, max_delay: options.delay }
-  var deadline = Deadline(story, options.rounds)
-  var watcher = if options.exposure {
-    watch_exposure(story, deadline.last_round, quorum)
-  } else {
-    none
-  }
-
-  var world = Simulation.new(story, conditions, options.seed, watched: watcher.map(_ => quorum))
-  var tracer = Tracer.new(story, world)
-  while deadline.allows_another_round(world, quorum) {
-    world.play_round()
-    if edit watcher is some(watching) { watching.observe(world) }
-    if options.trace {
-      for line in tracer.changes(world) { Console.print(line) }
-    }
-  }
-
-  if options.trace { Console.print("") }
-  section = if options.exposure { report.exposure_section(story, world, watcher) } else { none }
-  Console.print(report.render(story, world, quorum, section).trim_end())
+  quorum = choose_quorum(options.quorum, story.witnesses.size)
+  (world, watch) = play(story, options, quorum)
+  Console.print(report.render(story, world, quorum, watch).trim_end())
   findings.best_proof(world.witnesses) is not none
 }
 

@@ -1,6 +1,6 @@
 // Lays out the report. findings.stet and exposure.stet decide what it says.
 import unicode
-import ./exposure { Exposure }
+import ./exposure { Exposure, Watch }
 import ./findings { Findings }
 import ./fork { ForkProof }
 import ./scenario { Scenario }
@@ -9,12 +9,11 @@ import ./tally { Quorum }
 import ./witness { Witness }
 import ./witness_id { WitnessId }
 
-// The `extra` section goes before the last line.
 pub fn render(
   scenario: Scenario,
   simulation: Simulation,
   quorum: Quorum,
-  extra: Text? = none,
+  watch: Watch = :not_asked,
 ) -> Text {
   found = Findings(scenario, simulation, quorum)
   var sections: List<Text> = [
@@ -23,7 +22,12 @@ pub fn render(
     witness_table(scenario, simulation, found),
   ]
 
-  if extra is some(section) { sections.push(section) }
+  match watch {
+    :not_asked => {}
+    :no_contradiction => sections.push("The log never contradicted itself.\n")
+    :watching(exposure) => sections.push(exposure_section(scenario, simulation, exposure))
+  }
+
   sections.push(statistics(scenario, simulation, quorum))
   sections.join("\n")
 }
@@ -81,11 +85,9 @@ pub fn describe_proofs(witness: Witness) -> Text? {
   if others == 0 { best } else { "{best}, and {others} more unfinished" }
 }
 
-// `watched` is none if the log never contradicted itself.
-pub fn exposure_section(scenario: Scenario, simulation: Simulation, watched: Exposure?) -> Text {
-  found = watched else return "The log never contradicted itself.\n"
+fn exposure_section(scenario: Scenario, simulation: Simulation, exposure: Exposure) -> Text {
   var rows: List<List<Text>> = [["witness", "warned", "trusted", "first", "last", "rounds"]]
-  for id, record in found.records {
+  for id, record in exposure.records {
     cells: List<Text> = match record.exposed {
       some(exposed) => {
         // A witness never changes sides, so its history still has all that it once trusted.
@@ -98,16 +100,16 @@ pub fn exposure_section(scenario: Scenario, simulation: Simulation, watched: Exp
     rows.push([scenario.witnesses[id], record.warned.map(round => "{round}") else "never"] + cells)
   }
 
-  warnings = found.records.filter_map(record => record.warned)
+  warnings = exposure.records.filter_map(record => record.warned)
   span: Text = if warnings.min() is some(first) and warnings.max() is some(last) {
     ", first in round {first}, last in round {last}"
   } else {
     ""
   }
 
-  (entry, round) = (found.contradiction.entry, found.contradiction.round)
+  (entry, round) = (exposure.contradiction.entry, exposure.contradiction.round)
   "The log had shown both sides of entry {entry} by round {round}.\n"
-    + "Witnesses warned: {warnings.size} of {found.records.size}{span}.\n\n"
+    + "Witnesses warned: {warnings.size} of {exposure.records.size}{span}.\n\n"
     + unicode.format_table(rows, [])
 }
 
