@@ -20,7 +20,7 @@ pub type Simulation {
   claim @is_present.size == @witnesses.size
   claim every id, witness in @witnesses { witness.id == id }
   claim every envelope in @network.posted { fits_its_sender(envelope, @witnesses) }
-  claim every witness in @witnesses { counts_only_what_was_sent(witness, @network) }
+  claim every witness in @witnesses { has_heard_only_what_was_sent(witness, @network) }
 
   // An honest log is never accused.
   claim every method {
@@ -43,10 +43,10 @@ spec fn fits_its_sender(envelope: Envelope, witnesses: [Witness]) -> Bool {
   digest.endorsed.is_prefix_of(digest.seen) and digest.seen.is_prefix_of(sender.shown.head)
 }
 
-spec fn counts_only_what_was_sent(witness: Witness, network: Network) -> Bool {
+spec fn has_heard_only_what_was_sent(witness: Witness, network: Network) -> Bool {
   every other: WitnessId {
-    counted = witness.heard_from(other)
-    counted == 0 or network.has_endorsement(other, witness.shown.head.prefix(counted))
+    heard = witness.heard_from(other)
+    heard == 0 or network.has_endorsement(other, witness.shown.head.prefix(heard))
   }
 }
 

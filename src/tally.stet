@@ -1,4 +1,5 @@
-// Counts endorsements of one history.
+// Counts endorsements of one history. All that has ever arrived is *heard*. What has arrived since
+// the last restart is also *counted*, and only that goes toward a quorum.
 import sorted { SortedMap }
 import ./witness_id { WitnessId }
 
@@ -14,16 +15,16 @@ pub fn majority_of(witness_count: Size) -> Quorum {
 // An endorsement is like a signature: once it's given, a later and shorter one doesn't take it
 // back. So the order in which they arrive doesn't matter.
 pub type Tally {
-  longest: Map<WitnessId, Size>,
+  counted: Map<WitnessId, Size>,
+  heard_earlier: Map<WitnessId, Size> = Map(),  // before the last restart, so these back nothing
   cutoff: Cutoff?,
-  retired: Map<WitnessId, Size> = Map(),  // from before the last restart, so they back nothing
 }
-  claim if @cutoff is some(kept) { kept.describes(@longest.values()) }
+  claim if @cutoff is some(kept) { kept.describes(@counted.values()) }
 
 // `length_backed_by(watched)` is kept up to date, for a caller who asks too often to sort each
 // time.
 pub fn Tally.new(watched: Quorum? = none) -> Tally {
-  Tally { longest: Map(), cutoff: watched.map(quorum => Cutoff { quorum }) }
+  Tally { counted: Map(), cutoff: watched.map(quorum => Cutoff { quorum }) }
 }
 
 // The greatest length that `quorum` witnesses have endorsed. It never falls between restarts, so
@@ -127,52 +128,53 @@ fn Cutoff.advance(edit self) {
   @beyond -= shortest.value
 }
 
-pub fn Tally.length_of(self, witness: WitnessId) -> Size { @longest.get(witness) else 0 }
+// The most that the witness has endorsed since the last restart.
+pub fn Tally.counted_from(self, witness: WitnessId) -> Size { @counted.get(witness) else 0 }
 
 // The most that the witness has endorsed, whether or not that still counts.
-pub fn Tally.longest_ever(self, witness: WitnessId) -> Size {
-  max(@length_of(witness), @retired.get(witness) else 0)
+pub fn Tally.heard_from(self, witness: WitnessId) -> Size {
+  max(@counted_from(witness), @heard_earlier.get(witness) else 0)
 }
 
 // How many different witnesses have endorsed at least this many entries.
 pub spec fn Tally.backers(self, length: Size) -> Int {
-  @longest.values().count(endorsed => endorsed >= length)
+  @counted.values().count(endorsed => endorsed >= length)
 }
 
 pub fn Tally.record(edit self, witness: WitnessId, length: Size) {
-  claim @length_of(witness) == max((old self).length_of(witness), length)
+  claim @counted_from(witness) == max((old self).counted_from(witness), length)
   claim every other: WitnessId {
-    other == witness or @length_of(other) == (old self).length_of(other)
+    other == witness or @counted_from(other) == (old self).counted_from(other)
   }
 
-  claim identical(@retired, old @retired)
+  claim identical(@heard_earlier, old @heard_earlier)
 
-  edit longest = @longest.get_or_insert(witness, 0)
-  if edit @cutoff is some(kept) { kept.raise(longest, length) }
-  longest = max(longest, length)
+  edit counted = @counted.get_or_insert(witness, 0)
+  if edit @cutoff is some(kept) { kept.raise(counted, length) }
+  counted = max(counted, length)
 }
 
 // Starts the count again from nothing.
 pub fn Tally.restart(edit self) {
   claim every length: Size { @backers(length) == 0 }
   claim every witness: WitnessId {
-    @length_of(witness) == 0 and @longest_ever(witness) == (old self).longest_ever(witness)
+    @counted_from(witness) == 0 and @heard_from(witness) == (old self).heard_from(witness)
   }
 
-  for witness, length in @longest {
+  for witness, length in @counted {
     invariant every other: WitnessId {
-      (@retired.get(other) else 0)
+      (@heard_earlier.get(other) else 0)
         == if _rest.has(other) {
-          (old @retired).get(other) else 0
+          (old @heard_earlier).get(other) else 0
         } else {
-          (old self).longest_ever(other)
+          (old self).heard_from(other)
         }
     }
 
-    @retired[witness] = max(length, @retired.get(witness) else 0)
+    @heard_earlier[witness] = max(length, @heard_earlier.get(witness) else 0)
   }
 
-  @longest = Map()
+  @counted = Map()
   @cutoff = @cutoff.map(kept => Cutoff { quorum: kept.quorum })
 }
 
@@ -184,7 +186,7 @@ pub fn Tally.length_backed_by(self, quorum: Quorum) -> Size {
   }
 
   if @cutoff is some(kept) and kept.quorum == quorum { return kept.length }
-  lengths = @longest.values().sorted()
+  lengths = @counted.values().sorted()
   if lengths.size < quorum { return 0 }
   at = lengths.size - quorum
   proof counts_around(lengths, at, lengths[at])
@@ -200,12 +202,12 @@ pub fn Tally.length_backed_by(self, quorum: Quorum) -> Size {
 pub proof fn backers_are_among(tally: Tally, length: Size, ids: [WitnessId]) {
   require length > 0
   require every witness: WitnessId {
-    if tally.length_of(witness) >= length { ids.has(witness) }
+    if tally.counted_from(witness) >= length { ids.has(witness) }
   }
 
   claim tally.backers(length) <= ids.size
 
-  backing = tally.longest.entry_list().filter(entry => entry.value >= length)
+  backing = tally.counted.entry_list().filter(entry => entry.value >= length)
   pigeonhole(backing, entry => entry.key, ids)
 }
 
@@ -223,7 +225,7 @@ test "a witness counts once, for the most that it has endorsed" {
   expect [1, 2, 3, 4].map(quorum => tally.length_backed_by(quorum)) == [100, 60, 60, 0]
 }
 
-test "after a restart only new endorsements count, though the longest ever is still known" {
+test "after a restart only new endorsements count, though the earlier ones have still been heard" {
   var tally = Tally.new(watched: each(none, some(1), some(2)))
   tally.record(1, 100)
   tally.record(2, 60)
@@ -234,7 +236,7 @@ test "after a restart only new endorsements count, though the longest ever is st
   tally.restart()
   tally.record(2, 80)
   expect [1, 2].map(quorum => tally.length_backed_by(quorum)) == [80, 0]
-  expect [1, 2, 3].map(witness => tally.longest_ever(witness)) == [100, 80, 0]
+  expect [1, 2, 3].map(witness => tally.heard_from(witness)) == [100, 80, 0]
 }
 
 test "watching a quorum changes no answer" (endorsements: List<(u8, u8)>, restart_at: u8) {

@@ -42,10 +42,10 @@ pub type Witness {
   pub readonly evidence: Evidence,
   tally: Tally,  // how much of `shown` each other witness has endorsed
 }
-  claim @tally.length_of(@id) == 0
+  claim @tally.counted_from(@id) == 0
 
   // A longer count would back whichever history the witness was shown next.
-  claim every other: WitnessId { @tally.longest_ever(other) <= @shown.head.length }
+  claim every other: WitnessId { @tally.heard_from(other) <= @shown.head.length }
 
   claim every method { @id == old @id }
 
@@ -73,10 +73,10 @@ pub fn Witness.new(id: WitnessId, watched: Quorum? = none) -> Witness {
 }
 
 // How much of the witness's own history it has ever heard `other` endorse, even before a restart.
-pub spec fn Witness.heard_from(self, other: WitnessId) -> Size { @tally.longest_ever(other) }
+pub spec fn Witness.heard_from(self, other: WitnessId) -> Size { @tally.heard_from(other) }
 
 // How much of that counts toward a quorum, since it was heard after the last restart.
-pub fn Witness.counted_from(self, other: WitnessId) -> Size { @tally.length_of(other) }
+pub fn Witness.counted_from(self, other: WitnessId) -> Size { @tally.counted_from(other) }
 
 pub spec fn Witness.endorses(self, checkpoint: Checkpoint) -> Bool {
   checkpoint.is_prefix_of(@shown.head) and @evidence.clears(checkpoint.length)
@@ -329,8 +329,8 @@ pub fn Witness.receive(edit self, from: WitnessId, message: Message) -> Envelope
 
   // The tally counts what this sender has endorsed of this witness's own history, and nothing else.
   claim every other: WitnessId {
-    before = (old self).tally.length_of(other)
-    @tally.length_of(other)
+    before = (old self).tally.counted_from(other)
+    @tally.counted_from(other)
       == if other == from { max(before, @credit(from, message)) } else { before }
   }
 
@@ -367,7 +367,7 @@ fn Witness.compare(edit self, from: WitnessId, digest: Digest) {
   if digest.seen.length > @shown.head.length { return }
 
   // The sender never changes sides, so its history still has what it was heard to endorse of ours.
-  agreed = @tally.longest_ever(from)
+  agreed = @tally.heard_from(from)
   found = ForkProof.of(@shown.checkpoint(digest.seen.length), digest.seen, agreed) else return
   if digest.fork is some(given) and given.supersedes(found) { return }
   @evidence.hold(found, from, @shown)
