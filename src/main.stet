@@ -69,7 +69,7 @@ fn play(story: Scenario, options: Options, quorum: Quorum) -> (Simulation, Watch
   }
 
   conditions = Conditions { loss: options.loss, max_delay: options.delay }
-  var world = Simulation.new(story, conditions, options.seed, watched: watch.quorum())
+  var world = Simulation.new(story, conditions, options.seed, cached_quorum: watch.quorum())
   var tracer = Tracer.new(story, world)
   while deadline.allows_another_round(world, quorum) {
     world.play_round()

@@ -80,12 +80,13 @@ spec fn Simulation.has_settled(self, agreed: Checkpoint) -> Bool {
     }
 }
 
-// `watched` changes only the speed. It's for asking every round what that quorum has corroborated.
+// `cached_quorum` changes only the speed. It's for asking every round what that quorum has
+// corroborated.
 pub fn Simulation.new(
   scenario: Scenario,
   conditions: Conditions,
   seed: Int,
-  watched: Quorum? = none,
+  cached_quorum: Quorum? = none,
 ) -> Simulation {
   claim result.witnesses.size == scenario.witnesses.size
   claim every whole: Checkpoint {
@@ -93,7 +94,7 @@ pub fn Simulation.new(
   }
 
   Simulation {
-    witnesses: List.filled_by(scenario.witnesses.size, id => Witness.new(id, watched)),
+    witnesses: List.filled_by(scenario.witnesses.size, id => Witness.new(id, cached_quorum)),
     is_present: List.filled(scenario.witnesses.size, true),
     network: Network.new(conditions, random.stream(seed, 0)),
     upcoming: scenario.events.reversed(),

@@ -131,8 +131,10 @@ fn Trial.new(
 
   conditions = Conditions { loss: weather.loss, max_delay: weather.max_delay }
   script = scenario.parse(text)
-  watched = Quorum.of(Int(weather.seed) % (witness_count + 1))  // It mustn't change any answer.
-  simulation = Simulation.new(script, conditions, weather.seed, watched)
+
+  // The cache mustn't change any answer.
+  cached_quorum = Quorum.of(Int(weather.seed) % (witness_count + 1))
+  simulation = Simulation.new(script, conditions, weather.seed, cached_quorum)
   Trial { forks, weather, timeline, moves, script, simulation, last_round: round }
 }
 

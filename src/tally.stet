@@ -5,6 +5,10 @@ import ./witness_id { WitnessId }
 
 pub type Quorum = Int where it >= 1
 
+// How many other witnesses have to back a length. A witness counts itself toward its quorum, so it
+// needs one backer fewer than that.
+pub type BackerCount = Int where it >= 1
+
 // The smallest quorum that two separate groups of these witnesses can't both reach.
 pub fn majority_of(witness_count: Size) -> Quorum {
   claim 2 * result > witness_count and 2 * (result - 1) <= witness_count
@@ -21,26 +25,26 @@ pub type Tally {
 }
   claim if @cutoff is some(kept) { kept.describes(@counted.values()) }
 
-// `length_backed_by(watched)` is kept up to date, for a caller who asks too often to sort each
-// time.
-pub fn Tally.new(watched: Quorum? = none) -> Tally {
-  Tally { counted: Map(), cutoff: watched.map(quorum => Cutoff { quorum }) }
+// `length_backed_by(cached_backers)` is kept up to date, for a caller who asks too often to sort
+// each time.
+pub fn Tally.new(cached_backers: BackerCount? = none) -> Tally {
+  Tally { counted: Map(), cutoff: cached_backers.map(needed => Cutoff { needed }) }
 }
 
-// The greatest length that `quorum` witnesses have endorsed. It never falls between restarts, so
+// The greatest length that `needed` witnesses have endorsed. It never falls between restarts, so
 // only the endorsements beyond it can matter again.
 data Cutoff {
-  quorum: Quorum,
+  needed: BackerCount,
   length: Size = 0,
   beyond: Int = 0,                                    // how many witnesses have endorsed more
   by_length: SortedMap<Size, Int> = SortedMap.new(),  // how many of those stop at each length
 }
 
-spec fn Cutoff.describes(self, lengths: [Size]) -> Bool { @counts(lengths) and @beyond < @quorum }
+spec fn Cutoff.describes(self, lengths: [Size]) -> Bool { @counts(lengths) and @beyond < @needed }
 
 // Whether the numbers are right, though the cutoff may be due to advance.
 spec fn Cutoff.counts(self, lengths: [Size]) -> Bool {
-  (@length == 0 or lengths.count(each => each >= @length) >= @quorum)
+  (@length == 0 or lengths.count(each => each >= @length) >= @needed)
     and @beyond == lengths.count(each => each > @length)
     and @by_length.is_valid()
     and every length: Size {
@@ -56,7 +60,7 @@ spec fn Cutoff.counts(self, lengths: [Size]) -> Bool {
 // One witness's endorsement grows from `before` entries to `after`.
 fn Cutoff.raise(edit self, before: Size, after: Size) {
   proved require @by_length.is_valid()
-  claim @quorum == old @quorum
+  claim @needed == old @needed
   claim every lengths: List<Size> {
     every at in 0..lengths.size {
       if (old self).describes(lengths) and lengths[at] == before {
@@ -68,7 +72,7 @@ fn Cutoff.raise(edit self, before: Size, after: Size) {
   if after <= max(before, @length) { return }
   if before <= @length { @beyond += 1 } else { @uncount(before) }
   @count(after)
-  if @beyond >= @quorum { @advance() }
+  if @beyond >= @needed { @advance() }
 }
 
 fn Cutoff.count(edit self, length: Size) {
@@ -107,12 +111,12 @@ fn Cutoff.uncount(edit self, length: Size) {
 
 // Moves the cutoff up to the shortest endorsement beyond it.
 fn Cutoff.advance(edit self) {
-  claim @quorum == old @quorum
+  claim @needed == old @needed
   claim every lengths: List<Size> {
-    if (old self).counts(lengths) and old @beyond == @quorum { @describes(lengths) }
+    if (old self).counts(lengths) and old @beyond == @needed { @describes(lengths) }
   }
 
-  shortest = @by_length.pop_first() else panic("a quorum is beyond the cutoff")
+  shortest = @by_length.pop_first() else panic("enough backers are beyond the cutoff")
   prove every lengths: List<Size> {
     if (old self).counts(lengths) {
       lengths.count(each => each >= shortest.key) == @beyond
@@ -175,23 +179,23 @@ pub fn Tally.restart(edit self) {
   }
 
   @counted = Map()
-  @cutoff = @cutoff.map(kept => Cutoff { quorum: kept.quorum })
+  @cutoff = @cutoff.map(kept => Cutoff { needed: kept.needed })
 }
 
-// Returns the greatest length that at least `quorum` witnesses have endorsed.
-pub fn Tally.length_backed_by(self, quorum: Quorum) -> Size {
-  claim result == 0 or @backers(result) >= quorum
+// Returns the greatest length that at least `needed` witnesses have endorsed.
+pub fn Tally.length_backed_by(self, needed: BackerCount) -> Size {
+  claim result == 0 or @backers(result) >= needed
   claim every length: Size {
-    if length > result { @backers(length) < quorum }
+    if length > result { @backers(length) < needed }
   }
 
-  if @cutoff is some(kept) and kept.quorum == quorum { return kept.length }
+  if @cutoff is some(kept) and kept.needed == needed { return kept.length }
   lengths = @counted.values().sorted()
-  if lengths.size < quorum { return 0 }
-  at = lengths.size - quorum
+  if lengths.size < needed { return 0 }
+  at = lengths.size - needed
   proof counts_around(lengths, at, lengths[at])
   prove every length: Size {
-    if length > lengths[at] { @backers(length) < quorum }
+    if length > lengths[at] { @backers(length) < needed }
   } by {
     counts_around(lengths, at, length)
   }
@@ -217,39 +221,39 @@ proof fn counts_around(sorted: [Size], at: Int, bar: Size) {
 }
 
 test "a witness counts once, for the most that it has endorsed" {
-  var tally = Tally.new(watched: each(none, some(1), some(2), some(4)))
+  var tally = Tally.new(cached_backers: each(none, some(1), some(2), some(4)))
   for (witness, length) in [(1, 90), (1, 100), (1, 0), (2, 60), (3, 60)] {
     tally.record(witness, length)
   }
 
-  expect [1, 2, 3, 4].map(quorum => tally.length_backed_by(quorum)) == [100, 60, 60, 0]
+  expect [1, 2, 3, 4].map(needed => tally.length_backed_by(needed)) == [100, 60, 60, 0]
 }
 
 test "after a restart only new endorsements count, though the earlier ones have still been heard" {
-  var tally = Tally.new(watched: each(none, some(1), some(2)))
+  var tally = Tally.new(cached_backers: each(none, some(1), some(2)))
   tally.record(1, 100)
   tally.record(2, 60)
   tally.restart()
   tally.record(1, 30)
-  expect [1, 2].map(quorum => tally.length_backed_by(quorum)) == [30, 0]
+  expect [1, 2].map(needed => tally.length_backed_by(needed)) == [30, 0]
 
   tally.restart()
   tally.record(2, 80)
-  expect [1, 2].map(quorum => tally.length_backed_by(quorum)) == [80, 0]
+  expect [1, 2].map(needed => tally.length_backed_by(needed)) == [80, 0]
   expect [1, 2, 3].map(witness => tally.heard_from(witness)) == [100, 80, 0]
 }
 
-test "watching a quorum changes no answer" (endorsements: List<(u8, u8)>, restart_at: u8) {
-  quorum = each(1..=7)
-  var plain = Tally.new(), watching = Tally.new(watched: quorum)
+test "caching changes no answer" (endorsements: List<(u8, u8)>, restart_at: u8) {
+  needed = each(1..=7)
+  var plain = Tally.new(), caching = Tally.new(cached_backers: needed)
   for at, (who, length) in endorsements {
     if at == restart_at {
       plain.restart()
-      watching.restart()
+      caching.restart()
     }
 
     plain.record(who % 6, length % 10)
-    watching.record(who % 6, length % 10)
-    expect watching.length_backed_by(quorum) == plain.length_backed_by(quorum)
+    caching.record(who % 6, length % 10)
+    expect caching.length_backed_by(needed) == plain.length_backed_by(needed)
   }
 }

@@ -3,7 +3,7 @@
 import ./evidence { Evidence }
 import ./fork { ForkProof }
 import ./log { Answer, Checkpoint, History, Question }
-import ./tally { Quorum, Tally }
+import ./tally { BackerCount, Quorum, Tally }
 import ./witness_id { WitnessId }
 
 // Where a witness stands. Comparing `seen` finds forks, and it goes on doing so while an unfinished
@@ -63,13 +63,13 @@ pub type Witness {
     }
   }
 
-// `watched` changes only the speed: `corroborated_length` is quick for that quorum.
-pub fn Witness.new(id: WitnessId, watched: Quorum? = none) -> Witness {
+// `cached_quorum` changes only the speed: `corroborated_length` is quick for that quorum.
+pub fn Witness.new(id: WitnessId, cached_quorum: Quorum? = none) -> Witness {
   claim result.id == id and result.shown.head.length == 0 and result.evidence.held.is_empty()
   claim every other: WitnessId { result.heard_from(other) == 0 }
 
-  others = Quorum.of((watched else 1) - 1)
-  Witness { id, shown: History.empty(), evidence: Evidence.new(), tally: Tally.new(others) }
+  cached_backers = BackerCount.of((cached_quorum else 1) - 1)
+  Witness { id, shown: History.empty(), evidence: Evidence.new(), tally: Tally.new(cached_backers) }
 }
 
 // How much of the witness's own history it has ever heard `other` endorse, even before a restart.
@@ -160,11 +160,11 @@ pub fn Witness.corroborated(self, quorum: Quorum) -> Checkpoint {
   @shown.checkpoint(@corroborated_length(quorum))
 }
 
-// This makes no checkpoint, so for a watched quorum it's quick enough to ask every round.
+// This makes no checkpoint, so for the cached quorum it's quick enough to ask every round.
 pub fn Witness.corroborated_length(self, quorum: Quorum) -> Size {
   own = @evidence.safe_length(@shown.head.length)
-  others = Quorum.of(quorum - 1) else return own
-  min(own, @tally.length_backed_by(others))
+  needed = BackerCount.of(quorum - 1) else return own
+  min(own, @tally.length_backed_by(needed))
 }
 
 // The log shows the witness a history. One that contradicts what it showed before is a fork too.
