@@ -1,5 +1,6 @@
 // These tests run the real main on a simulated machine.
 import server/scenarios { CommandResult, run_command }
+import ./printed { Report, after_trace, first_number_in, length_in, numbers_in }
 
 const two_faced: [u8] = embed "../examples/two-faced.txt"
 const honest: [u8] = embed "../examples/honest.txt"
@@ -578,21 +579,19 @@ test "a late fork costs none of the entries that all had agreed on, whenever its
   with_tool(() => {
     for seed in 1..=10 {
       result = run_command("- --rounds 150 --seed {seed}", input: story)
-      sections = result.stdout.split_text("\n\n")
+      report = Report(result.stdout)
       if result.exit_code != 0 {
-        expect result.exit_code == 1 and numbers_in(sections[0])[0] > 999000
+        expect result.exit_code == 1 and first_number_in(report.verdict) > 999000
       }
 
-      for row in sections[1].lines()[1..] { expect numbers_in(row)[1] >= 999000 }
-      for row in sections[2].lines()[1..5] {
-        expect row.count(" main@") == 3 and numbers_in(row).all(length => length >= 999000)
+      for row in report.histories { expect first_number_in(row.corroborated) >= 999000 }
+      for row in report.witnesses[..4] {
+        labels = [row.shown, row.endorses, row.corroborated]
+        expect labels.all(label => label.starts_with("main@") and length_in(label) >= 999000)
+        expect numbers_in(row.proof_range).all(entry => entry >= 999000)
       }
     }
   })
-}
-
-fn numbers_in(text: Str) -> List<Int> {
-  text.split_in(ascii_set(" @.\n")).filter_map(word => word.to_int())
 }
 
 test "witnesses who are shown nothing endorse nothing" with scenarios {
@@ -814,9 +813,9 @@ test "however late those who were cut off rejoin, all reach the earliest fork by
   earliest = forks.min() else panic("there are victims")
   agreed: Text = if earliest == 1 { "nothing" } else { "main@{earliest - 1}" }
   with_tool(() => {
-    rows = run_command("- --seed {seed}", input: story).stdout.split_text("\n\n")[2].lines()
-    for row in rows[1..] {
-      expect row.words().list()[2..].join(" ") == "{agreed} {agreed} entry {earliest}"
+    for row in Report(run_command("- --seed {seed}", input: story).stdout).witnesses {
+      expect row.endorses == agreed and row.corroborated == agreed
+      expect row.proof_range == "entry {earliest}"
     }
   })
 }
@@ -1288,24 +1287,27 @@ fn story_of(lines: [Line]) -> Text {
     + "history early 8 forks main at 3\nshow main@7 to w0\nshow late to w1\n{events.join("")}"
 }
 
-// A witness's row of the exposure, worked out from its row in each round's report.
-fn exposure_row(reports: [Text], id: Int, entry: Int) -> (Int?, Text) {
-  var warned: Int? = none, exposed = List<(Int, Text)>()
-  for index, report in reports {
-    row = report.split_text("\n\n")[2].lines()[id + 1]
-    cells = row.words().filter(word => not word.starts_with("("))
-    if cells[4] != "none" and warned is none { warned = index + 1 }
-    if length_in(cells[3]) >= entry { exposed.push((index + 1, cells[3])) }
-  }
-
-  start = "w{id} {warned.map(round => "{round}") else "never"}"
-  (_, trusted) =
-    exposed.max_by(((_, label)) => length_in(label)) else return (warned, "{start} - - - 0")
-
-  (warned, "{start} {trusted} {exposed[0].0} {exposed[exposed.size - 1].0} {exposed.size}")
+// The first round whose report gives the witness a proof.
+fn round_warned(reports: [Report], id: Int) -> Int? {
+  (try reports.find_where(report => report.witnesses[id].proof_range != "none")) + 1
 }
 
-fn length_in(label: Str) -> Int { numbers_in(label).first() else 0 }
+// A witness's row of the exposure, worked out from its row in each round's report.
+fn exposure_row(reports: [Report], id: Int, entry: Int) -> List<Text> {
+  var exposed_rounds = List<Int>(), labels = List<Text>()
+  for index, report in reports {
+    label = report.witnesses[id].corroborated
+    if length_in(label) < entry { continue }
+    exposed_rounds.push(index + 1)
+    labels.push(label)
+  }
+
+  warned = round_warned(reports, id).map(round => "{round}") else "never"
+  trusted =
+    labels.max_by(label => length_in(label)) else return ["w{id}", warned, "-", "-", "-", "0"]
+  (first, last) = (exposed_rounds[0], exposed_rounds[exposed_rounds.size - 1])
+  ["w{id}", warned, trusted, "{first}", "{last}", "{exposed_rounds.size}"]
+}
 
 test "the exposure agrees with each round's report, and changes nothing else" (
   lines: Lines,
@@ -1315,19 +1317,21 @@ test "the exposure agrees with each round's report, and changes nothing else" (
   (story, command) = (story_of(lines), "- --quorum {quorum} --seed {seed} --rounds")
   with_tool(() => {
     reports = List.filled_by(run_length, index => {
-      run_command("{command} {index + 1}", input: story).stdout
+      Report(run_command("{command} {index + 1}", input: story).stdout)
     })
 
     plain = run_command("{command} {run_length} --trace", input: story)
     asked = run_command("{command} {run_length} --trace --exposure", input: story)
-    sections = asked.stdout.split_text("\n\n")
-    expect plain == CommandResult { ..asked, stdout: (sections[..4] + sections[6..]).join("\n\n") }
+    whole = Report(after_trace(asked.stdout))
+    without_exposure =
+      asked.stdout.replace(whole.exposure_text + whole.statistics, whole.statistics)
+    expect plain == CommandResult { ..asked, stdout: without_exposure }
 
-    rows = List.filled_by(3, id => exposure_row(reports, id, numbers_in(sections[4])[0]))
-    expect sections[5].lines()[1..].map(line => line.words().list().join(" "))
-      == rows.map(row => row.1)
-    warnings = rows.filter_map(row => row.0).sorted()
-    expect numbers_in(sections[4].lines()[1].replace(",", ""))
+    section = whole.exposure()
+    entry = first_number_in(section.contradiction)
+    expect section.rows == List.filled_by(3, id => exposure_row(reports, id, entry))
+    warnings = [0, 1, 2].filter_map(id => round_warned(reports, id)).sorted()
+    expect numbers_in(section.warnings)
       == [warnings.size, 3] + warnings.first_items(1) + warnings.last_items(1)
   })
 }
@@ -1354,17 +1358,18 @@ test "a default run stops with a quorum still to be heard only after it has wait
   least = (lines.map(line => line.round).max() else 1) + 1000 + 6
   with_tool(() => {
     result = run_command(command, input: story)
-    sections = result.stdout.split_text("\n\n")
-    rounds = numbers_in(sections[sections.size - 1].replace(",", ""))[0]
+    report = Report(result.stdout)
+    rounds = report.rounds()
     expect [0, 6, 12, 18].has(rounds - least)
     expect result == run_command("{command} --rounds {rounds}", input: story)
     if rounds == least + 18 { return }
 
     // Those in the main group who are present. These stories isolate the others one by one.
-    rows =
-      sections[2].lines()[1..].filter(row => not row.contains("(")).map(row => row.words().list())
-    for cells in rows {
-      expect rows.count(other => backed_length(cells[2], other[2]) > length_in(cells[3])) < quorum
+    rows = report.witnesses.filter(row => not row.name.contains("("))
+    for row in rows {
+      corroborated = length_in(row.corroborated)
+      expect rows.count(other => backed_length(row.endorses, other.endorses) > corroborated)
+        < quorum
     }
   })
 }

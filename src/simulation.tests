@@ -2,6 +2,7 @@
 import ./contradiction
 import ./fork { ForkProof }
 import ./log { Answer, Question }
+import ./printed { HistoryRow, Report, WitnessRow }
 import ./report
 
 const witness_count = 5
@@ -601,33 +602,33 @@ fn Trial.verdicts(self) -> List<Text> {
   })
 }
 
-fn Trial.history_row(self, name: Name, quorum: Int) -> Text {
+fn Trial.history_row(self, name: Name, quorum: Int) -> HistoryRow {
   findings = List.filled_by(witness_count, id => @corroborated(id, quorum))
   var entries = @forks.entries(name, @undisputed())
   while not findings.any(finding => finding.first_items(entries.size) == entries) {
     _ = entries.pop()
   }
 
-  "{name.name} 12 {entries.size}"
+  HistoryRow { name: name.name, entries: "12", corroborated: "{entries.size}" }
 }
 
-fn Trial.witness_row(self, id: WitnessId, quorum: Int) -> Text {
+fn Trial.witness_row(self, id: WitnessId, quorum: Int) -> WitnessRow {
   name = match (@is_present[id], @groups[id]) {
     (false, _) => "w{id} (absent)"
     (true, some(_)) => "w{id} (isolated)"
     (true, none) => "w{id}"
   }
 
-  labels = [@kept[id], @endorsed(id), @corroborated(id, quorum)].map(entries => label(entries))
   proofs = @proofs(id)
   best = best_of(proofs).map(found => range_of(found)) else "none"
   others = if proofs.size > 1 { ", and {proofs.size - 1} more unfinished" } else { "" }
-  "{name} {labels.join(" ")} {best}{others}"
-}
-
-// A table's rows, without its heading or padding.
-fn rows_of(section: Str) -> List<Text> {
-  section.lines()[1..].map(line => line.words().list().join(" "))
+  WitnessRow {
+    name,
+    shown: label(@kept[id]),
+    endorses: label(@endorsed(id)),
+    corroborated: label(@corroborated(id, quorum)),
+    proof_range: "{best}{others}",
+  }
 }
 
 type Needed = Int where 1 <= it <= witness_count
@@ -636,17 +637,16 @@ fn expect_reports_of_model(take trial: Trial, quorum: Needed) {
   for _ in 0..trial.last_round + 20 {
     trial.play_round()
     text = report.render(trial.script, trial.simulation, quorum)
-    sections = text.split_text("\n\n")
+    actual = Report(text)
     expect trial.verdicts().any(verdict => text.starts_with(verdict))
     has_doubt = trial.unquestioned() < (trial.best_proof()?.agreed else 0)
-    expect sections[0].lines().size == 1 + Int(trial.best_proof() is not none) + Int(has_doubt)
+    expect actual.verdict.lines().size == 1 + Int(trial.best_proof() is not none) + Int(has_doubt)
     if has_doubt {
-      expect sections[0].ends_with(" as early as entry {trial.unquestioned() + 1}.")
+      expect actual.verdict.ends_with(" as early as entry {trial.unquestioned() + 1}.")
     }
 
-    expect rows_of(sections[1]) == Name.all.map(name => trial.history_row(name, quorum))
-    expect rows_of(sections[2])
-      == List.filled_by(witness_count, id => trial.witness_row(id, quorum))
+    expect actual.histories == Name.all.map(name => trial.history_row(name, quorum))
+    expect actual.witnesses == List.filled_by(witness_count, id => trial.witness_row(id, quorum))
   }
 }
 
