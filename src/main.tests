@@ -1,6 +1,7 @@
 // These tests run the real main on a simulated machine.
 import server/scenarios { CommandResult, run_command }
 import ./printed { Report, after_trace, first_number_in, length_in, numbers_in }
+import ./stories { Deed, Forks, Length, first_difference }
 
 const two_faced: [u8] = embed "../examples/two-faced.txt"
 const honest: [u8] = embed "../examples/honest.txt"
@@ -1261,30 +1262,19 @@ test "a restart changes no message, and isn't traced" with scenarios {
   })
 }
 
-// A run of three witnesses, of whom w0 starts on main and w1 on a late fork.
 const run_length = 16
-type Deed = show(Face, Length) | leave | come_back | isolate | rejoin | restart
-type Face = main | late | early
-type Length = Int where 0 <= it <= 8
 type When = Int where 1 <= it <= run_length
 type Who = Int where 0 <= it <= 2
 data Line { round: When, who: Who, deed: Deed }
 type Lines = List<Line> where it.size <= 10
 type Needed = Int where 1 <= it <= 3
 
+const small_log = Forks { second: 9, third: 4, fourth: 11 }
+
+// A run of three witnesses, of whom w0 starts on main and w1 on a late fork.
 fn story_of(lines: [Line]) -> Text {
-  events = lines.map(line => {
-    words: Text = match line.deed {
-      :show(face, length) => "show {face.name}@{length} to"
-      :come_back => "return"
-      :leave | :isolate | :rejoin | :restart => "{line.deed}".trim_prefix(":")
-    }
-
-    "at {line.round} {words} w{line.who}\n"
-  })
-
-  "witnesses w0 w1 w2\nhistory main 8\nhistory late 8 forks main at 6\n"
-    + "history early 8 forks main at 3\nshow main@7 to w0\nshow late to w1\n{events.join("")}"
+  "witnesses w0 w1 w2\n{small_log.declarations()}\nshow main@11 to w0\nshow second to w1\n"
+    + lines.map(line => "{line.deed.line(line.round, line.who)}\n").join("")
 }
 
 // The first round whose report gives the witness a proof.
@@ -1338,10 +1328,8 @@ test "the exposure agrees with each round's report, and changes nothing else" (
 
 // How much of one endorsement another backs. One that contradicts it backs none of it.
 fn backed_length(a: Str, b: Str) -> Int {
-  faces = [a.cut('@').0, b.cut('@').0]
-  shared = if faces[0] == faces[1] { 8 } else if faces.has("early") { 2 } else { 5 }
-  length = min(length_in(a), length_in(b))
-  if length <= shared { length } else { 0 }
+  (own, other) = (small_log.entries_labeled(a), small_log.entries_labeled(b))
+  if first_difference(own, other) is none { min(own.size, other.size) } else { 0 }
 }
 
 type HeavyLoss = Int where 97 <= it <= 100

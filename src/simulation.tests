@@ -4,18 +4,15 @@ import ./fork { ForkProof }
 import ./log { Answer, Question }
 import ./printed { HistoryRow, Report, WitnessRow }
 import ./report
+import ./stories { Deed, Forks, Length, Name, first_difference }
 
 const witness_count = 5
 
-// Two histories leave main, and a fourth leaves one of those. Forks often tie or are adjacent.
-type Entry = Int where 1 <= it <= 12
-data Forks { second: Entry, third: Entry, fourth: Entry }
-type Name = main | second | third | fourth
-
 type Who = Int where 0 <= it < witness_count
-type Length = Int where 0 <= it <= 12
-type Deed = show(Name, Length) | show_all(Name) | leave | come_back | restart
-data Step { wait: Wait, who: Who, deed: Deed }
+data Step { wait: Wait, who: Who, deed: StepDeed }
+
+// A Move changes groups instead, since it can put several witnesses in one.
+type StepDeed = Deed where it is not :isolate | :rejoin
 type Wait = Int where 0 <= it <= 4
 type Steps = List<Step> where it.size <= 16
 type Restarts = List<(Wait, Who)> where it.size <= 16
@@ -31,34 +28,6 @@ type Companions = List<Who> where it.size <= 3
 type Moves = List<Move> where it.size <= 6
 
 data Weather { loss: Loss, max_delay: Delay, seed: u16 }
-
-// Each entry is written as the name of the history that it was made for.
-fn Forks.entries(self, name: Name, length: Int) -> List<Name> {
-  List.filled_by(length, index => @author(name, index + 1))
-}
-
-fn Forks.author(self, name: Name, entry: Int) -> Name {
-  match name {
-    :main => :main
-    :second => if entry >= @second { :second } else { :main }
-    :third => if entry >= @third { :third } else { :main }
-    :fourth => if entry >= @fourth { :fourth } else { @author(:second, entry) }
-  }
-}
-
-fn Forks.entries_of(self, checkpoint: Checkpoint) -> List<Name> {
-  label = "{checkpoint}"
-  if label == "nothing" { return [] }
-  @entries(Name.from_name(label.cut('@').0) else panic("unknown label"), checkpoint.length)
-}
-
-fn first_difference(a: [Name], b: [Name]) -> Int? {
-  for index in 0..min(a.size, b.size) {
-    if a[index] != b[index] { return index + 1 }
-  }
-
-  none
-}
 
 fn earliest_fork(histories: [List<Name>]) -> Int? {
   histories.flat_map(a => histories.filter_map(b => first_difference(a, b))).min()
@@ -103,13 +72,7 @@ fn Trial.new(
   moves: [Move] = [],
 ) -> Trial {
   forks = story.forks
-  var text = """
-    witnesses w0 w1 w2 w3 w4
-    history main 12
-    history second 12 forks main at {forks.second}
-    history third 12 forks main at {forks.third}
-    history fourth 12 forks second at {forks.fourth}
-    """
+  var text = "witnesses w0 w1 w2 w3 w4\n{forks.declarations()}"
 
   // Each witness begins a different way behind.
   opening = List.filled_by(witness_count, who => {
@@ -120,7 +83,7 @@ fn Trial.new(
   var round = 1, timeline = List<(Int, Step)>()
   for step in prelude + opening + story.steps + if everyone_returns { closing } else { [] } {
     round += step.wait
-    text.add("\nat {round} {step.deed.words()} w{step.who}")
+    text.add("\n{step.deed.line(round, step.who)}")
     timeline.push((round, step))
   }
 
@@ -137,19 +100,6 @@ fn Trial.new(
   cached_quorum = Quorum.of(Int(weather.seed) % (witness_count + 1))
   simulation = Simulation.new(script, conditions, weather.seed, cached_quorum)
   Trial { forks, weather, timeline, moves, script, simulation, last_round: round }
-}
-
-fn Deed.shown(self) -> (Name, Int)? {
-  match self {
-    :show(name, length) => (name, length)
-    :show_all(name) => (name, 12)
-    :leave | :come_back | :restart => none
-  }
-}
-
-fn Deed.words(self) -> Text {
-  if @shown() is some((name, length)) { return "show {name.name}@{length} to" }
-  if self is :come_back { "return" } else { "{self}".trim_prefix(":") }
 }
 
 fn Trial.spare_only(edit self, id: WitnessId, length: Int) {
