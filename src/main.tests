@@ -15,7 +15,7 @@ fn with_tool(scene: fn()) {
 }
 
 // The last line counts messages, which depends on the seed.
-fn findings(result: CommandResult) -> Text {
+fn without_statistics(result: CommandResult) -> Text {
   result.stdout.cut_text(" rounds, with").0.cut_last('\n').0
 }
 
@@ -24,7 +24,7 @@ test "a two-faced log is caught at the same entry, whatever the network does" wi
   with_tool(() => {
     result = run_command("two-faced {options}")
     expect result.exit_code == 1 and result.stderr == ""
-    expect findings(result) == """
+    expect without_statistics(result) == """
       FORK at entry 613.
       The log showed both evil@613 and main@613, which differ only in that entry.
 
@@ -47,7 +47,7 @@ test "an honest log is corroborated as far as a quorum has seen it" with scenari
   with_tool(() => {
     result = run_command("honest")
     expect result.exit_code == 0 and result.stderr == ""
-    expect findings(result) == """
+    expect without_statistics(result) == """
       No witness found a fork.
 
       history  entries  corroborated
@@ -276,7 +276,7 @@ test "entries count as agreed when one witness was behind, and the other confirm
   expect_fork_report(story, report)
 }
 
-test "what's agreed grows with the log" with scenarios {
+test "the entries that witnesses have agreed on grow with the log" with scenarios {
   story = """
     witnesses ann bob
     history main 1000
@@ -332,7 +332,7 @@ test "a proof is exact at once if only one entry wasn't agreed" with scenarios {
   expect_fork_report(story, report)
 }
 
-test "one exchange of gossip is enough to agree" with scenarios {
+test "one exchange of gossip is enough for two witnesses to agree on their entries" with scenarios {
   story = """
     witnesses ann bob
     history main 1000
@@ -445,7 +445,8 @@ test "the verdict warns of a bisection that only absent witnesses have open" wit
   expect_report("", story, 1, report)
 }
 
-test "that warning starts where the absent witnesses had got to" with scenarios {
+test "a warning of absent witnesses' bisection starts at the entry that they had got to"
+    with scenarios {
   story = """
     witnesses ann bob cat dan eve
     history main 1000
@@ -543,7 +544,7 @@ test "an absent witness's old copy of a finished bisection gives no warning" wit
   expect_report("--rounds 400", story, 1, report)
 }
 
-test "nor does an old copy of the very checkpoints that those who are present have finished"
+test "an old copy gives no warning if those who are present have finished its very checkpoints"
     with scenarios {
   // ann and bob had agreed on 99 entries, so they never needed the answers that cat and dan lack.
   story = """
@@ -821,7 +822,7 @@ test "however late those who were cut off rejoin, all reach the earliest fork by
   })
 }
 
-test "both sides are exposed until their groups meet" with scenarios {
+test "witnesses on both sides of a fork are exposed until their groups meet" with scenarios {
   story = """
     witnesses ann bob
     history main 1000
@@ -1400,7 +1401,7 @@ fn refusal(message: Str) -> CommandResult {
   CommandResult { exit_code: 2, stderr: "twofaced: {message}\n" }
 }
 
-test "mistakes are refused" with scenarios {
+test "mistakes in the options or the scenario are refused" with scenarios {
   with_tool(() => {
     scenarios.write_file("binary", [u8(0xff)])
     expect run_command("missing") == refusal(`"missing": no such file or folder`)

@@ -56,7 +56,7 @@ type Trial {
   endorsable: List<List<Int?>> = [],
   // For each witness, the most of its own history that it has heard each other endorse.
   heard: List<List<Int>> = List.filled(witness_count, List.filled(witness_count, 0)),
-  // The same, but only since its last restart.
+  // For each witness, the most that it has heard each other endorse since its last restart.
   counted: List<List<Int>> = List.filled(witness_count, List.filled(witness_count, 0)),
   has_restarted: List<Bool> = List.filled(witness_count, false),
   // For each witness, how many entries nothing that it has been shown or sent may cost it.
@@ -524,7 +524,8 @@ fn Trial.ask_around(self, question: Question) -> Answer? {
   none
 }
 
-// The same, but absent witnesses' proofs count too, as far as those present can't settle them.
+// The undisputed entries that also come before absent witnesses' proofs, as far as those present
+// can't settle them.
 fn Trial.unquestioned(self) -> Int {
   finished = @present().flat_map(id => @proofs(id)).filter(found => found.is_exact())
   var entries = @undisputed()
@@ -610,7 +611,7 @@ test "the report says what the model does, whenever the run is stopped" (
   expect_reports_of_model(trial, quorum)
 }
 
-test "so it does when two witnesses leave in the middle of a bisection that nobody else has seen" (
+test "the report says what the model does when two leave a bisection that nobody else has seen" (
   story: Story,
   weather: Weather,
   quorum: Needed,
