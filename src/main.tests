@@ -1,12 +1,16 @@
-// These tests run the real main on a simulated machine.
+// These tests run the real main on a simulated machine. This file has the helpers for that, and the
+// tests of the command's options and input. end_to_end/ has the rest, in a file for each subject.
 import server/scenarios { CommandResult, run_command }
 import ./printed { Report, after_trace, first_number_in, length_in, numbers_in }
-import ./stories { Deed, Forks, Length, first_difference }
+import ./stories { Length, Lines, Needed, first_difference, run_length, small_log, story_of }
 
 const two_faced: [u8] = embed "../examples/two-faced.txt"
 const honest: [u8] = embed "../examples/honest.txt"
 
-fn with_tool(scene: fn()) {
+pub const two_histories = "history main 100\nhistory evil 100 forks main at 70\n"
+
+// Runs the scene on a machine that has the command, and two of the examples as files.
+pub fn with_tool(scene: fn()) {
   scenarios.run(main, autostart: false, () => {
     scenarios.write_file("two-faced", two_faced)
     scenarios.write_file("honest", honest)
@@ -14,111 +18,17 @@ fn with_tool(scene: fn()) {
   })
 }
 
+// Gives the story as standard input, and compares all that the command prints.
+pub fn expect_report(options: Str, story: Str, exit_code: u8, report: Str) {
+  with_tool(() => {
+    expect run_command("- {options}", input: story)
+      == CommandResult { exit_code, stdout: "{report}\n" }
+  })
+}
+
 // The last line counts messages, which depends on the seed.
-fn without_statistics(result: CommandResult) -> Text {
+pub fn without_statistics(result: CommandResult) -> Text {
   result.stdout.cut_text(" rounds, with").0.cut_last('\n').0
-}
-
-test "a two-faced log is caught at the same entry, whatever the network does" with scenarios {
-  options = each("", "--seed -7", "--loss 0 --delay 1", "--loss 60 --delay 5 --rounds 2000")
-  with_tool(() => {
-    result = run_command("two-faced {options}")
-    expect result.exit_code == 1 and result.stderr == ""
-    expect without_statistics(result) == """
-      FORK at entry 613.
-      The log showed both evil@613 and main@613, which differ only in that entry.
-
-      history  entries  corroborated
-      main        1000           612
-      evil        1200           612
-
-      witness  shown      endorses  corroborated  proof
-      ann      main@1000  main@612  main@612      entry 613
-      bob      main@1000  main@612  main@612      entry 613
-      cat      main@400   main@400  main@400      entry 613
-      dan      evil@1200  main@612  main@612      entry 613
-      eve      evil@1200  main@612  main@612      entry 613
-
-      """
-  })
-}
-
-test "an honest log is corroborated as far as a quorum has seen it" with scenarios {
-  with_tool(() => {
-    result = run_command("honest")
-    expect result.exit_code == 0 and result.stderr == ""
-    expect without_statistics(result) == """
-      No witness found a fork.
-
-      history  entries  corroborated
-      main        1000           700
-
-      witness       shown      endorses   corroborated  proof
-      ann           main@1000  main@1000  main@700      none
-      bob           main@1000  main@1000  main@700      none
-      cat           main@700   main@700   main@700      none
-      dan           main@200   main@200   main@200      none
-      eve (absent)  main@200   main@200   main@200      none
-
-      """
-    expect run_command("honest --quorum 2").stdout.contains("main        1000          1000\n")
-    expect run_command("honest --quorum 5").stdout.contains("main        1000           200\n")
-  })
-}
-
-test "when every message is lost, nothing is proved or corroborated" with scenarios {
-  with_tool(() => {
-    result = run_command("two-faced --loss 100 --rounds 10")
-    expect result.exit_code == 0
-    expect result.stdout.contains(
-      "main        1000             0\nevil        1200             0\n"
-    )
-    expect result.stdout.ends_with(
-      "10 rounds, with a quorum of 3. 41 messages sent, 41 lost, 0 missed by absent witnesses.\n"
-    )
-  })
-}
-
-const two_histories = "history main 100\nhistory evil 100 forks main at 70\n"
-
-test "the default quorum is the smallest majority, of an odd or an even number" with scenarios {
-  with_tool(() => {
-    for (count, quorum) in [(1, 1), (2, 2), (3, 2), (4, 3), (5, 3), (6, 4)] {
-      story = "witnesses " + List.filled_by(count, id => "w{id}").join(" ")
-      expect run_command("- --rounds 1", input: story).stdout.contains("a quorum of {quorum}. ")
-    }
-  })
-}
-
-test "two halves that never meet corroborate neither side, unless half is a quorum" with scenarios {
-  story = "witnesses ann bob cat dan\n{two_histories}leave cat dan\nshow main to ann bob\n"
-    + "at 50 leave ann bob\nat 60 return cat dan\nat 60 show evil to cat dan"
-  with_tool(() => {
-    expect run_command("-", input: story).stdout
-      .contains("main         100             0\nevil         100             0\n")
-    expect run_command("- --quorum 2", input: story).stdout
-      .contains("main         100           100\nevil         100           100\n")
-  })
-}
-
-test "a history that nobody reported is corroborated only where it's shared" with scenarios {
-  with_tool(() => {
-    result = run_command("-", input: "witnesses ann bob\n{two_histories}show main to ann bob")
-    expect result.exit_code == 0
-    expect result.stdout.contains(
-      "main         100           100\nevil         100            69\n"
-    )
-  })
-}
-
-test "a witness who left before the proof doesn't corroborate past the fork" with scenarios {
-  story = "witnesses ann bob cat\n{two_histories}show main to ann bob\n"
-    + "at 50 leave ann\nat 51 show evil to cat"
-  with_tool(() => {
-    report = run_command("-", input: story).stdout
-    expect report.contains("ann (absent)  main@100  main@100  main@100      none\n")
-    expect report.contains("main         100            69\nevil         100            69\n")
-  })
 }
 
 test "a run that's cut short reports the range that the fork is in" with scenarios {
@@ -205,13 +115,6 @@ test "a witness that was shown both histories finishes their bisection for every
     report = run_command("- --loss 0 --delay 1", input: story).stdout
     expect report.contains("main         100            69\nevil         100            69\n")
     expect report.count("main@100  main@69   main@69       entry 70\n") == 2
-  })
-}
-
-fn expect_report(options: Str, story: Str, exit_code: u8, report: Str) {
-  with_tool(() => {
-    expect run_command("- {options}", input: story)
-      == CommandResult { exit_code, stdout: "{report}\n" }
   })
 }
 
@@ -596,48 +499,12 @@ test "a late fork costs none of the entries that all had agreed on, whenever its
   })
 }
 
-test "witnesses who are shown nothing endorse nothing" with scenarios {
-  with_tool(() => {
-    result = run_command("-", input: "witnesses ann bob")
-    expect result.exit_code == 0
-    expect result.stdout.contains("bob      nothing  nothing   nothing       none\n")
-  })
-}
-
 test "by default, there's time to bisect the longest history" with scenarios {
   story = "witnesses ann bob\nhistory main 72057594037927936\n"
     + "history evil 72057594037927936 forks main at 72057594037927936\n"
     + "show main to ann\nshow evil to bob"
   with_tool(() => {
     expect run_command("-", input: story).stdout.starts_with("FORK at entry 72057594037927936.\n")
-  })
-}
-
-test "a lone witness catches a log that changes its story" with scenarios {
-  story = "witnesses ann\n{two_histories}show main to ann\nat 5 show evil to ann"
-  with_tool(() => {
-    expect run_command("-", input: story).stdout.starts_with("FORK at entry 70.\n")
-  })
-}
-
-test "any two witnesses find their fork, when all the others have left" with scenarios {
-  others = List.filled_by(20, id => "w{id}")
-  between = each(0, 5, 10, 20)
-  names = ["ann"] + others[..between] + ["bob"] + others[between..]
-  story = "witnesses {names.join(" ")}\n{two_histories}leave {others.join(" ")}\n"
-    + "show main to ann\nshow evil to bob"
-  with_tool(() => {
-    report = run_command("-", input: story).stdout
-    expect report.count(" main@69   nothing       entry 70\n") == 2
-  })
-}
-
-test "a fork is reported even if its only witness has left" with scenarios {
-  story = "witnesses ann bob\n{two_histories}show main to ann\nshow evil to ann\nleave ann"
-  with_tool(() => {
-    result = run_command("-", input: story)
-    expect result.exit_code == 1 and result.stdout.starts_with("FORK at entry 70.\n")
-    expect result.stdout.contains("bob           nothing   nothing   nothing       none\n")
   })
 }
 
@@ -1263,21 +1130,6 @@ test "a restart changes no message, and isn't traced" with scenarios {
   })
 }
 
-const run_length = 16
-type When = Int where 1 <= it <= run_length
-type Who = Int where 0 <= it <= 2
-data Line { round: When, who: Who, deed: Deed }
-type Lines = List<Line> where it.size <= 10
-type Needed = Int where 1 <= it <= 3
-
-const small_log = Forks { second: 9, third: 4, fourth: 11 }
-
-// A run of three witnesses, of whom w0 starts on main and w1 on a late fork.
-fn story_of(lines: [Line]) -> Text {
-  "witnesses w0 w1 w2\n{small_log.declarations()}\nshow main@11 to w0\nshow second to w1\n"
-    + lines.map(line => "{line.deed.line(line.round, line.who)}\n").join("")
-}
-
 // The first round whose report gives the witness a proof.
 fn round_warned(reports: [Report], id: Int) -> Int? {
   (try reports.find_where(report => report.witnesses[id].proof_range != "none")) + 1
@@ -1417,40 +1269,6 @@ test "mistakes in the options or the scenario are refused" with scenarios {
       expect run_command("honest {option}").exit_code == 2
     }
   })
-}
-
-test "a witness doesn't compare a proof that it's passed with its own history" with scenarios {
-  story = """
-    witnesses ann bob cat dan eve
-    history main 1000
-    history evil 1000 forks main at 613
-    history early 1000 forks main at 100
-    isolate ann bob
-    show main to ann
-    show evil to ann
-    show early to cat dan eve
-    at 50 leave ann
-    at 60 rejoin bob
-    """
-  report = """
-    FORK at entry 613.
-    The log showed both evil@613 and main@613, which differ only in that entry.
-
-    history  entries  corroborated
-    main        1000            99
-    evil        1000            99
-    early       1000           612
-
-    witness       shown       endorses   corroborated  proof
-    ann (absent)  main@1000   main@612   nothing       entry 613
-    bob           nothing     nothing    nothing       entry 613
-    cat           early@1000  early@612  early@612     entry 613
-    dan           early@1000  early@612  early@612     entry 613
-    eve           early@1000  early@612  early@612     entry 613
-
-    1,070 rounds, with a quorum of 3. 6,803 messages sent, 1,373 lost, 3 missed by absent witnesses, 981 blocked.
-    """
-  expect_report("", story, 1, report)
 }
 
 test "a trace says only that a witness is absent, if it gets a proof as it leaves" with scenarios {

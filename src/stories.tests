@@ -73,3 +73,19 @@ pub fn Deed.line(self, round: Int, who: Int) -> Text {
 
   "at {round} {words} w{who}"
 }
+
+// The rest is a small story for the whole command. It has three witnesses, and its lines all happen
+// in the first `run_length` rounds.
+pub const run_length = 16
+pub const small_log = Forks { second: 9, third: 4, fourth: 11 }
+type When = Int where 1 <= it <= run_length
+type Who = Int where 0 <= it <= 2
+pub data Line { round: When, who: Who, deed: Deed }
+pub type Lines = List<Line> where it.size <= 10
+pub type Needed = Int where 1 <= it <= 3
+
+// w0 starts on main, and w1 on a late fork.
+pub fn story_of(lines: [Line]) -> Text {
+  "witnesses w0 w1 w2\n{small_log.declarations()}\nshow main@11 to w0\nshow second to w1\n"
+    + lines.map(line => "{line.deed.line(line.round, line.who)}\n").join("")
+}
