@@ -2,7 +2,7 @@
 // tests of the command's options and input. end_to_end/ has the rest, in a file for each subject.
 import server/scenarios { CommandResult, run_command }
 import ./printed { Report, after_trace, first_number_in, length_in, numbers_in }
-import ./stories { Length, Lines, Needed, first_difference, run_length, small_log, story_of }
+import ./stories { Lines, Needed, run_length, story_of }
 
 const two_faced: [u8] = embed "../examples/two-faced.txt"
 const honest: [u8] = embed "../examples/honest.txt"
@@ -29,203 +29,6 @@ pub fn expect_report(options: Str, story: Str, exit_code: u8, report: Str) {
 // The last line counts messages, which depends on the seed.
 pub fn without_statistics(result: CommandResult) -> Text {
   result.stdout.cut_text(" rounds, with").0.cut_last('\n').0
-}
-
-test "the verdict warns of a bisection that only absent witnesses have open" with scenarios {
-  story = """
-    witnesses ann bob cat dan eve
-    history main 1000
-    history early 1000 forks main at 100
-    history late 1000 forks main at 500
-    show main to ann bob cat dan
-    show early to eve
-    isolate dan eve
-    at 6 leave dan eve
-    at 100 show late to ann
-    """
-  report = """
-    FORK at entry 500.
-    The log showed both late@500 and main@500, which differ only in that entry.
-    Another bisection is unfinished, so there may be a fork as early as entry 1.
-
-    history  entries  corroborated
-    main        1000           499
-    early       1000            99
-    late        1000           499
-
-    witness       shown       endorses  corroborated  proof
-    ann           main@1000   main@499  main@499      entry 500
-    bob           main@1000   main@499  main@499      entry 500
-    cat           main@1000   main@499  main@499      entry 500
-    dan (absent)  main@1000   nothing   nothing       entries 1 to 1000
-    eve (absent)  early@1000  nothing   nothing       entries 1 to 1000
-
-    1,110 rounds, with a quorum of 3. 4,666 messages sent, 955 lost, 5 missed by absent witnesses, 1,332 blocked.
-    """
-  expect_report("", story, 1, report)
-}
-
-test "a warning of absent witnesses' bisection starts at the entry that they had got to"
-    with scenarios {
-  story = """
-    witnesses ann bob cat dan eve
-    history main 1000
-    history early 1000 forks main at 600
-    history late 1000 forks main at 700
-    show main to ann bob cat dan
-    show early to eve
-    isolate dan eve
-    at 6 leave dan eve
-    at 100 show late to ann
-    """
-  report = """
-    FORK at entry 700.
-    The log showed both late@700 and main@700, which differ only in that entry.
-    Another bisection is unfinished, so there may be a fork as early as entry 513.
-
-    history  entries  corroborated
-    main        1000           699
-    early       1000           599
-    late        1000           699
-
-    witness       shown       endorses  corroborated  proof
-    ann           main@1000   main@699  main@699      entry 700
-    bob           main@1000   main@699  main@699      entry 700
-    cat           main@1000   main@699  main@699      entry 700
-    dan (absent)  main@1000   main@512  nothing       entries 513 to 1000
-    eve (absent)  early@1000  main@512  nothing       entries 513 to 1000
-
-    200 rounds, with a quorum of 3. 937 messages sent, 0 lost, 5 missed by absent witnesses, 303 blocked.
-    """
-  expect_report("--loss 0 --delay 1 --rounds 200", story, 1, report)
-}
-
-test "an absent witness's bisection gives no warning if its range is after the verdict's"
-    with scenarios {
-  story = """
-    witnesses ann bob cat dan eve
-    history main 1000
-    history early 1000 forks main at 600
-    history late 1000 forks main at 500
-    show main to ann bob cat dan
-    show early to eve
-    isolate dan eve
-    at 6 leave dan eve
-    at 100 show late to ann
-    """
-  report = """
-    FORK at entry 500.
-    The log showed both late@500 and main@500, which differ only in that entry.
-
-    history  entries  corroborated
-    main        1000           499
-    early       1000           499
-    late        1000           499
-
-    witness       shown       endorses  corroborated  proof
-    ann           main@1000   main@499  main@499      entry 500
-    bob           main@1000   main@499  main@499      entry 500
-    cat           main@1000   main@499  main@499      entry 500
-    dan (absent)  main@1000   main@512  nothing       entries 513 to 1000
-    eve (absent)  early@1000  main@512  nothing       entries 513 to 1000
-
-    200 rounds, with a quorum of 3. 937 messages sent, 0 lost, 5 missed by absent witnesses, 303 blocked.
-    """
-  expect_report("--loss 0 --delay 1 --rounds 200", story, 1, report)
-}
-
-test "an absent witness's old copy of a finished bisection gives no warning" with scenarios {
-  story = """
-    witnesses ann bob cat dan
-    history main 1000
-    history evil 1000 forks main at 613
-    show main to ann bob cat
-    show evil to dan
-    at 4 leave cat
-    at 200 leave dan
-    at 300 restart ann bob
-    """
-  report = """
-    FORK at entry 613.
-    The log showed both evil@613 and main@613, which differ only in that entry.
-
-    history  entries  corroborated
-    main        1000           612
-    evil        1000           612
-
-    witness       shown      endorses  corroborated  proof
-    ann           main@1000  main@612  nothing       entry 613
-    bob           main@1000  main@612  nothing       entry 613
-    cat (absent)  main@1000  nothing   nothing       entries 1 to 1000
-    dan (absent)  evil@1000  main@612  main@612      entry 613
-
-    400 rounds, with a quorum of 3. 1,674 messages sent, 349 lost, 427 missed by absent witnesses.
-    """
-  expect_report("--rounds 400", story, 1, report)
-}
-
-test "an old copy gives no warning if those who are present have finished its very checkpoints"
-    with scenarios {
-  // ann and bob had agreed on 99 entries, so they never needed the answers that cat and dan lack.
-  story = """
-    witnesses ann bob cat dan
-    history main 100
-    history evil 100 forks main at 100
-    show main@99 to ann bob
-    isolate cat dan
-    show main to cat
-    show evil to dan
-    at 4 leave cat dan
-    at 50 show main to ann
-    at 50 show evil to bob
-    at 60 leave bob
-    """
-  with_tool(() => {
-    report = run_command("- --loss 0 --delay 1", input: story).stdout
-    expect report.contains(" entries 1 to 100\n")
-    expect report.starts_with("FORK at entry 100.\n") and not report.contains("Another bisection")
-  })
-}
-
-test "by default, there's time to bisect the longest history" with scenarios {
-  story = "witnesses ann bob\nhistory main 72057594037927936\n"
-    + "history evil 72057594037927936 forks main at 72057594037927936\n"
-    + "show main to ann\nshow evil to bob"
-  with_tool(() => {
-    expect run_command("-", input: story).stdout.starts_with("FORK at entry 72057594037927936.\n")
-  })
-}
-
-test "a run outlasts its last event, unless --rounds stops it first" with scenarios {
-  story = "witnesses ann bob\n{two_histories}show main to ann\nat 2000 show evil to ann"
-  with_tool(() => {
-    result = run_command("-", input: story)
-    expect result.exit_code == 1 and result.stdout.contains("\n3,004 rounds, ")
-    expect run_command("- --rounds 2000", input: story).exit_code == 1
-    expect run_command("- --rounds 1999", input: story).exit_code == 0
-  })
-}
-
-test "a default run waits three more times at most for a quorum that could be heard"
-    with scenarios {
-  story = """
-    witnesses ann bob
-    history main 10
-    show main to ann bob
-    """
-  report = """
-    No witness found a fork.
-
-    history  entries  corroborated
-    main          10             0
-
-    witness  shown    endorses  corroborated  proof
-    ann      main@10  main@10   nothing       none
-    bob      main@10  main@10   nothing       none
-
-    1,017 rounds, with a quorum of 2. 2,034 messages sent, 2,034 lost, 0 missed by absent witnesses.
-    """
-  expect_report("--loss 100", story, 0, report)
 }
 
 test "the options have the defaults that README.md gives" with scenarios {
@@ -813,42 +616,6 @@ test "the exposure agrees with each round's report, and changes nothing else" (
   })
 }
 
-// How much of one endorsement another backs. One that contradicts it backs none of it.
-fn backed_length(a: Str, b: Str) -> Int {
-  (own, other) = (small_log.entries_labeled(a), small_log.entries_labeled(b))
-  if first_difference(own, other) is none { min(own.size, other.size) } else { 0 }
-}
-
-type HeavyLoss = Int where 97 <= it <= 100
-
-test "a default run stops with a quorum still to be heard only after it has waited three times" (
-  lines: Lines,
-  quorum: Needed,
-  behind: Length,
-  loss: HeavyLoss,
-  seed: u8,
-) with scenarios {
-  story = story_of(lines) + "show main@{behind} to w2"
-  command = "- --quorum {quorum} --loss {loss} --seed {seed} --exposure"
-  least = (lines.map(line => line.round).max() else 1) + 1000 + 6
-  with_tool(() => {
-    result = run_command(command, input: story)
-    report = Report(result.stdout)
-    rounds = report.rounds()
-    expect [0, 6, 12, 18].has(rounds - least)
-    expect result == run_command("{command} --rounds {rounds}", input: story)
-    if rounds == least + 18 { return }
-
-    // Those in the main group who are present. These stories isolate the others one by one.
-    rows = report.witnesses.filter(row => not row.name.contains("("))
-    for row in rows {
-      corroborated = length_in(row.corroborated)
-      expect rows.count(other => backed_length(row.endorses, other.endorses) > corroborated)
-        < quorum
-    }
-  })
-}
-
 test "a trace follows the bisection, and doesn't change the run" with scenarios {
   story = "witnesses ann bob\nhistory main 4\nhistory evil 4 forks main at 3\n"
     + "show main to ann\nshow evil to bob\nat 20 leave bob"
@@ -936,88 +703,6 @@ test "a trace says only that a witness is absent, if it gets a proof as it leave
     12 rounds, with a quorum of 2. 34 messages sent, 0 lost, 6 missed by absent witnesses.
     """
   expect_report("--loss 0 --delay 1 --rounds 12 --trace", story, 1, report)
-}
-
-test "a default run doesn't go on for witnesses on different sides of a fork" with scenarios {
-  story = """
-    witnesses ann bob
-    history main 10
-    history evil 10 forks main at 6
-    show main to ann
-    show evil to bob
-    """
-  report = """
-    No witness found a fork.
-
-    history  entries  corroborated
-    main          10             0
-    evil          10             0
-
-    witness  shown    endorses  corroborated  proof
-    ann      main@10  main@10   nothing       none
-    bob      evil@10  evil@10   nothing       none
-
-    1,005 rounds, with a quorum of 2. 2,010 messages sent, 2,010 lost, 0 missed by absent witnesses.
-    """
-  expect_report("--loss 100", story, 0, report)
-}
-
-test "a default run stops going on once the quorum has been heard" with scenarios {
-  story = """
-    witnesses ann bob cat
-    history main 10
-    show main to ann bob
-    leave cat
-    """
-  report = """
-    No witness found a fork.
-
-    history  entries  corroborated
-    main          10            10
-
-    witness       shown    endorses  corroborated  proof
-    ann           main@10  main@10   main@10       none
-    bob           main@10  main@10   main@10       none
-    cat (absent)  nothing  nothing   nothing       none
-
-    1,013 rounds, with a quorum of 2. 2,029 messages sent, 2,017 lost, 9 missed by absent witnesses.
-    """
-  expect_report("--loss 99 --delay 1 --seed 350", story, 0, report)
-}
-
-test "an old copy of a finished bisection gives a warning once those who finished it have left"
-    with scenarios {
-  story = """
-    witnesses ann bob cat dan
-    history main 100
-    history evil 100 forks main at 100
-    show main@99 to ann bob
-    isolate cat dan
-    show main to cat
-    show evil to dan
-    at 4 leave cat dan
-    at 50 show main to ann
-    at 50 show evil to bob
-    at 60 leave ann bob
-    """
-  report = """
-    FORK at entry 100.
-    The log showed both evil@100 and main@100, which differ only in that entry.
-    Another bisection is unfinished, so there may be a fork as early as entry 1.
-
-    history  entries  corroborated
-    main         100             0
-    evil         100             0
-
-    witness       shown     endorses  corroborated  proof
-    ann (absent)  main@100  main@99   nothing       entry 100
-    bob (absent)  evil@100  main@99   nothing       entry 100
-    cat (absent)  main@100  nothing   nothing       entries 1 to 100
-    dan (absent)  evil@100  nothing   nothing       entries 1 to 100
-
-    100 rounds, with a quorum of 3. 176 messages sent, 0 lost, 5 missed by absent witnesses, 78 blocked.
-    """
-  expect_report("--loss 0 --delay 1 --rounds 100", story, 1, report)
 }
 
 test "a scenario's file may have CR LF, comments and names that aren't ASCII" with scenarios {
