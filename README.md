@@ -1,11 +1,16 @@
 # twofaced
 
-A public build log should only ever grow, but a faulty one might show different histories to
-different people. `twofaced` simulates witnesses who gossip over a lossy network about what the log
-showed them. They narrow a disagreement to the first entry where the histories fork, and spread a
-proof of it, which is two different checkpoints for the same length. Of several forks, the earliest
-is reported, with a warning if a bisection that's still open could show an earlier one. That goes
-for an absent witness's too, unless what those who are present know rules an earlier fork out.
+Volunteers who rebuild software rely on a public log of results that should only ever grow. A faulty
+log might show different histories to different people, which is called a *fork*. `twofaced` lets you
+try out how well a set of witnesses would catch that.
+
+You write a scenario that says what the log shows each witness, and who is away or cut off. The program
+simulates the witnesses as they gossip over a network that loses messages. When two disagree, they
+*bisect* their histories to find the first entry that differs, and spread a *proof* of the fork. The
+report gives the fork that they found, and how much of each history enough of them vouch for.
+
+## Running it
+Build the program, and give it a scenario. In this one, the log shows dan and eve a different entry 613.
 
     $ stet build -o tmp/twofaced
     $ tmp/twofaced examples/two-faced.txt
@@ -25,12 +30,41 @@ for an absent witness's too, unless what those who are present know rules an ear
 
     1,090 rounds, with a quorum of 3. 10,028 messages sent, 2,039 lost, 72 missed by absent witnesses.
 
-`main@612` is the checkpoint of main's first 612 entries, which are also evil's. A prefix is
-*corroborated* when a witness has heard a quorum endorse it, counting itself. The exit code is 0 if
-no fork was found, 1 if one was, 2 for a mistake in the input, and 101 if the report couldn't be
-written.
+A *checkpoint* is an unforgeable label for a history. `main@612` is the checkpoint of main's first 612
+entries, which are also evil's. A proof is two different checkpoints for the same length. A witness
+*endorses* the entries that it was shown, as far as it knows them to come before every fork that it has
+a proof of. Those entries are *corroborated* once it has heard a quorum endorse them, counting itself.
 
-| Option | Default | |
+The exit code is 0 if no fork was found, 1 if one was, 2 for a mistake in the input, and 101 if the
+report couldn't be written.
+
+## What you can rely on
+Only the log lies in these runs. The witnesses are honest, though they may be absent. The compiler has
+proved these promises for every scenario, whatever messages are lost or late:
+- An honest log is never accused, however far behind some of its witnesses are.
+- Every proof shows two different checkpoints for the same length, and its range contains the first
+  entry where their histories differ.
+- A witness that has been given a proof never again endorses anything at or beyond that fork.
+- Nothing is corroborated unless a quorum of different witnesses has endorsed it. With the default
+  quorum, the two sides of a fork never both are.
+- If any witness holds a proof of a fork before the one that's reported, there's a warning of it.
+
+It's only tested that witnesses who can reach each other do find their fork, and that the default
+number of rounds gives them time to. Reading the scenario and printing the report are only tested too.
+[What's proved](#whats-proved) and [What's only tested](#whats-only-tested) have the details.
+
+## Limits
+- The earliest fork can go unreported, with no warning. The report knows only of forks that some
+  witness has a proof of, and a witness doesn't compare a proof that it's passed with its own history.
+  So one that's passed a proof of entry 613 may go on endorsing 612 entries, although its own history
+  left both sides of that proof at entry 100.
+- If a witness gets a proof in the round in which it leaves, `--trace` says only that it "is absent".
+- In a scenario, a no-break space doesn't separate names, and a bare CR doesn't end a comment. Neither
+  is refused, so two names become one, or the comment runs on to the next LF.
+- Some large scenarios take minutes, as [Speed](#speed) describes.
+
+## Options
+| Option | Default | Meaning |
 |-|-|-|
 | `--loss PERCENT` | 20 | the share of messages that are lost |
 | `--delay ROUNDS` | 2 | the most rounds that a message takes |
@@ -109,17 +143,19 @@ sides, so the fork is after the entries that the two had heard each other endors
 more than one entry, the proof is *wide*. Its holder asks about shorter prefixes, again each round
 until it's answered, and meanwhile endorses only as far as the two sides are known to agree. If a
 wide proof holds it back further than its best one does, it sends its partner that one too. Once more
-than two of a witness's bisections have been stuck for 100 rounds, it asks about those one a round,
-until one of them moves again.
+than two of a witness's bisections have been stuck for 100 rounds, it asks about those in rotation, one a
+round, until one of them moves again.
+
+Of several proofs, the report shows the shortest, and of those the narrowest. It adds a warning if a
+bisection that's still open could show an earlier fork. That goes for an absent witness's bisection
+too, unless what those who are present know rules an earlier fork out.
 
 Where two witnesses have heard each other endorse nothing, their range may start at entry 1. If
 nobody who stays can narrow it, one such proof stops all endorsing, whatever the others had agreed.
 When the log itself shows a witness a history that contradicts its own, the fork is where those two
 differ, even among entries that everyone had endorsed.
 
-The witness's rules are in src/witness.stet, over src/evidence.stet, src/fork.stet and
-src/tally.stet. src/log.stet keeps a witness from forging a checkpoint or looking inside one.
-
+## Speed
 With two histories of 2^56 entries, 1,000 witnesses take about 12 seconds, and 5,000 take six
 minutes and 1.6 GB. Most of that is waiting for the last endorsements, which `--rounds` can cut short.
 `--exposure` adds up to a fifth, whether or not the fork is found, or about half if the log keeps
@@ -128,20 +164,23 @@ take two and a half times as long. Restarting all 1,000 adds little time to a ro
 memory from about 70 MB to 120 MB.
 
 Bisections that can't finish cost more. If 10 of the 1,000 are each shown a face of their own and then
-isolated, the run takes two and a half times as long, and with 50, three and a half. A default run
-that goes on for those who are behind plays up to four times as many rounds.
+isolated, the run takes two and a half times as long, and with 50 it takes four to five times as long.
+A default run that goes on for those who are behind plays up to four times as many rounds.
 
 Four kinds of scenario are slow:
-- A log with many faces that all fork early, since each pair is bisected separately. 100 witnesses
-  who each saw their own take 8 seconds, and 1,000 take two minutes and 1.8 GB. The 100 take half as
-  long again if they had first agreed on prefixes of different lengths.
-- Many faces together with witnesses who leave in the middle of their bisections, since the others keep
-  every proof that's stuck. If each witness has its own face of 1,000 entries, 400 take 17 seconds when
-  199 leave in round 3, and 1,000 take three and a half minutes when 100 do. Victims who come back one at
-  a time set everyone asking again, so the 50 above take two minutes if one rejoins every 200 rounds.
-- A long chain of histories that each fork from the last. 2,000 take 2 seconds, and 8,000 take half a
-  minute and 2.4 GB.
-- A very late event, since every round before it is played. One in round 2^56 is never reached.
+- A log with many faces that all fork early is slow, since each pair is bisected separately. 100
+  witnesses who each saw their own take 8 seconds, and 1,000 take two minutes and 1.8 GB. The 100 take
+  half as long again if they had first agreed on prefixes of different lengths.
+- Many faces are slower still if witnesses leave in the middle of their bisections, since the others
+  keep every proof that's stuck. If each witness has its own face of 1,000 entries, 400 take 17
+  seconds when 199 leave in round 3, and 1,000 take three and a half minutes when 100 do. Victims who
+  come back one at a time set everyone asking again, so the 50 above take two minutes if one rejoins
+  every 200 rounds.
+- A long chain of histories that each fork from the last is slow. With a few witnesses, 2,000 take 2
+  seconds, and 8,000 take half a minute and 2.4 GB. More witnesses take far longer: with 100 on a chain
+  of 2,000, one round took 98 seconds.
+- A very late event is slow to reach, since every round before it is played. One in round 2^56 is never
+  reached.
 
 ## What's proved
 These hold for one witness, whatever messages it gets, in whatever order, and however often it
@@ -212,34 +251,53 @@ prints and the exit code comes from. They don't say that a run ends, or that it 
 take as given that witnesses are honest, and that checkpoints are equal just when their entries are.
 
 ## What's only tested
-- That forks are found. In generated scenarios with loss, delay and absences, everyone who stays gets
-  a proof of any fork among them, and stops endorsing any fork that one of them can prove. Their
-  bisections finish unless none of them was shown one of the sides. If all come back, each has the
-  earliest fork's exact entry, and is corroborated as far as it can be. These have five witnesses and
-  four histories of 12 entries, and larger cases are tested by example. Where they're split into
-  groups, a fork within a group is proved to all who stay in it, and once all have rejoined and come
-  back, each has the earliest fork's exact entry.
-- That a witness with many stuck bisections asks about few in a turn and gives up on none, and that
-  when those who were cut off rejoin, all reach the earliest fork within the default rounds.
-  slow/stuck.sh times that with 1,000 witnesses, and is run by hand.
-- That a witness skips looking over its proofs only when that would change nothing.
-- That a restarted witness gets its corroboration back, in those same scenarios.
-- That with the same seed, a run with restarts and one without have the same endorsements and proofs
-  in every round.
-- That a witness answers about a history that contradicts its own, and about the agreed entries that
-  its bisection skipped, so that a wider one can finish after its source has left.
-- That the default number of rounds is enough. It makes a miss unlikely, and not impossible. That a default
-  run goes on just when more could be corroborated, three times at most.
-- That events happen in their round, and that an absent witness neither sends nor hears anything.
-- That `isolate` and `rejoin` put witnesses in the right groups.
-- That the printed exposure agrees with the reports of the same run when it's stopped after each
-  round, and that asking for it changes nothing else, in generated scenarios of three witnesses.
-- That the report prints the right values in the right places. Its verdict and both tables are
-  compared with a plain model after every round of a generated scenario.
-- That checkpoints are equal just when their entries are.
-- The network's losses and delays, reading scenarios, the other options, `--trace`, the counts of
-  messages, and the numbers of the exit codes.
+Generated scenarios test that forks are found. They have five witnesses and four histories of 12
+entries, with loss, delay and absences. Larger cases are tested by example.
+- Everyone who stays gets a proof of any fork among them, and stops endorsing any fork that one of them
+  can prove. Their bisections finish unless none of them was shown one of the sides.
+- If all come back, each has the earliest fork's exact entry, and is corroborated as far as it can be,
+  even if it has restarted.
+- Where they're split into groups, a fork within a group is proved to all who stay in it. Once all have
+  rejoined and come back, each has the earliest fork's exact entry.
+- With the same seed, a run with restarts and one without have the same endorsements and proofs in
+  every round.
+- The report prints the right values in the right places. Its verdict and both tables are compared
+  with a plain model after every round.
+
+These are only tested as well.
+- A witness with many stuck bisections asks about few in a turn, and gives up on none. When those who
+  were cut off rejoin, all reach the earliest fork within the default rounds.
+- A witness skips looking over its proofs only when that would change nothing.
+- A witness answers about a history that contradicts its own, and about the agreed entries that its
+  bisection skipped, so that a wider one can finish after its source has left.
+- The default number of rounds makes a miss unlikely, though not impossible. A default run goes on just
+  when more could be corroborated, three times at most.
+- Events happen in their round, and an absent witness neither sends nor hears anything. `isolate` and
+  `rejoin` put witnesses in the right groups.
+- The printed exposure agrees with the reports of the same run when it's stopped after each round, and
+  asking for it changes nothing else. This is tried in generated scenarios of three witnesses.
+- Checkpoints are equal just when their entries are.
+- Tests also cover the network's losses and delays, reading scenarios, the other options, `--trace`,
+  the counts of messages, and the numbers of the exit codes.
 
 ## What's checked as it runs
-- That an answer is to the question that was asked, each time that a bisection uses one.
-- That no checkpoint is made for more entries than its history has.
+Each time that a bisection uses an answer, the program checks that it's to the question that was asked.
+It also checks that no checkpoint is made for more entries than its history has.
+
+## Working on it
+NOTES.md has the rules that must always hold. A change has to pass `stet prove --thorough` and
+`stet test --thorough --scripts`.
+
+| Files in src/ | What they do |
+|-|-|
+| log, fork | They define checkpoints, which a witness can't forge or look inside, and proofs and their bisection. |
+| witness | It has the rules that each witness follows. |
+| evidence, answers, pacer, tally | They keep a witness's proofs, its answers, the pace of its stuck bisections, and the endorsements that it has heard. |
+| scenario, simulation, network, deadline | They read a scenario, play it, carry its messages, and decide when it stops. |
+| findings, contradiction, exposure | They work out what a run found. |
+| report, trace, main | They lay that out, and run the command. |
+
+A module's tests are beside it or in it. The tests of the whole command are in src/end_to_end/, with a
+file for each subject, and src/simulation.tests compares generated runs with a plain model. The scripts
+in test/ try the built program on large scenarios. slow/stuck.sh times stuck bisections with 1,000
+witnesses, and is run by hand.
