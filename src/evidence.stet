@@ -117,6 +117,8 @@ pub fn Evidence.hold(edit self, found: ForkProof, source: WitnessId, own: Histor
     if (old self).has_one_as_good_as(other) { @has_one_as_good_as(other) }
   }
 
+  // Once a fork is known, nearly every message repeats its exact proof, so that isn't even copied.
+  if found.is_exact() and @held.any(each => each.fork.supersedes(found)) { return }
   narrowed = found.narrowed(question => @answer(question, own))
   @keep(Held { fork: narrowed, source, moved_at: @pacer.now }, own)
 }
@@ -174,12 +176,12 @@ fn Evidence.is_stuck(self, each: Held) -> Bool {
 
 // Returns the questions to ask in this turn, each with its proof's source.
 pub fn Evidence.open_questions(self, own: History) -> List<(Question, WitnessId)> {
-  stuck_count = @held.count(each => @is_stuck(each))
+  due_place = @pacer.due_place(@held.count(each => @is_stuck(each)))
   var open = List<(Question, WitnessId)>(), place = 0
   for each in @held {
     if each.fork.is_exact() { continue }
-    if @is_stuck(each) {
-      is_due = @pacer.is_due(place, stuck_count)
+    if due_place is not none and @is_stuck(each) {
+      is_due = place == due_place
       place += 1
       if not is_due { continue }
     }

@@ -28,9 +28,10 @@ pub fn Pacer.note_progress(edit self, moved_at: Turn) {
   if @is_stuck(moved_at) { @revived_at = @now }
 }
 
-// Whether the bisection at this place among the stuck ones is asked about in this turn.
-pub fn Pacer.is_due(self, place: Int, stuck_count: Int) -> Bool {
-  stuck_count <= max_stuck or place == @now % stuck_count
+// Returns the place, among the stuck bisections, of the one to ask about in this turn. Returns none
+// if they're few enough to ask about them all.
+pub fn Pacer.due_place(self, stuck_count: Int) -> Int? {
+  if stuck_count > max_stuck { @now % stuck_count } else { none }
 }
 
 pub fn Pacer.end_turn(edit self) { @now += 1 }

@@ -234,8 +234,8 @@ fn Witness.digest(self, limit: Size) -> Digest {
 }
 
 // Once a round, a witness gossips to a partner, and asks whatever its bisections are waiting on.
-// Asking again is what makes up for lost messages.
-pub fn Witness.tick(edit self, partner: WitnessId) -> List<Envelope> {
+// Asking again is what makes up for lost messages. It's inline because a quiet turn is so short.
+pub inline fn Witness.tick(edit self, partner: WitnessId) -> List<Envelope> {
   claim every envelope in result { @may_post(envelope) }
 
   // The partner is sent all that the witness endorses.
