@@ -240,6 +240,11 @@ fn ask_those_present(simulation: Simulation, question: Question) -> Answer? {
 // Asking them isn't enough to find that out, since a bisection that began after agreed entries can
 // finish without the answers that a wider copy needs.
 fn is_superseded_among_those_present(simulation: Simulation, found: ForkProof) -> Bool {
+  // Then this proof's fork is beyond the rows' limit already.
+  claim every length: Size {
+    if result and is_undisputed(simulation, length) { not found.forks_within(length) }
+  }
+
   simulation.witnesses.any(witness => {
     simulation.is_present[witness.id]
       and witness.evidence.held.any(each => each.fork.is_exact() and each.fork.supersedes(found))
