@@ -4,5 +4,5 @@
 set -eu
 
 stuck=$(dirname "$0")/../test/stuck.sh
-"$stuck" 1000 10 5  # Ten victims take two to two and a half times as long.
+"$stuck" 1000 10 5  # Ten victims take two to three times as long.
 "$stuck" 1000 50 12

@@ -33,7 +33,7 @@ test "$(grep -cE '^(main|f[0-9]+) +1000000 +0$' out)" = $((victims + 1))
 echo "$plain_messages messages without the isolation, and $(messages_sent) with it"
 test "$(messages_sent)" -le $((5 * plain_messages))
 
-# Times vary. With 50 victims the run takes 4 to 5.5 times as long, and would take about 29 times
+# Times vary. With 50 victims the run takes 4 to 6 times as long, and would take about 29 times
 # without the rotation, or 72 if needless reviews weren't skipped. The factor is well clear of both.
 expect_slowdown_within "$factor" 'the isolation' plain.seconds attack.seconds
 
